@@ -1,0 +1,14 @@
+# Notes
+
+## Open questions about the spec
+- Should links that the plan doesn't use get a price range too? The spec speaks of "each link on" the plan, so only those are reported.
+- Should a graph that's in several pieces get a spanning forest? The spec says tree, so such a graph has none, and every tree that's supplied for it is refused.
+- Can a route's graph have negative prices? Going back and forth along such a link would pay without end, so routes refuse it, and a route's price ranges start at 0. Trees accept any price.
+
+## Rules that must always hold
+1. A replacement never uses the link that failed, and is a real route or spanning tree.
+2. A replacement costs exactly what solving again without that link would give.
+3. A link is marked indispensable exactly when no plan can do without it.
+4. The plan stays best at every price in a link's range, and at no price outside it.
+5. A plan that isn't the best is refused with a cheaper one, and a best plan is never refused, even if others tie with it.
+6. Every link of the plan is ranked once, and none comes before a link that would be missed more.
