@@ -1,0 +1,41 @@
+// The graph that every question is asked of.
+part of detour
+
+// A graph's prices, without their signs, may add up to this much. It's half of the largest Int, so
+// that the cost of going somewhere and coming back still fits in one.
+pub const max_total_price = (1 << 62) - 1
+
+// Joins nodes a and b, in both directions.
+pub data Link { a: Int, b: Int, price: Int }
+
+// Nodes are numbered from 0, and a link's number is its index in `links`.
+pub type Graph {
+  pub readonly node_count: Size,
+  pub readonly links: List<Link>,
+  links_at: List<List<Int>>,  // For each node, the numbers of the links that touch it.
+}
+
+pub type GraphError = dangling_link(Int) | prices_too_large
+
+GraphError is Shown {
+  fn text(self) -> Text {
+    match self {
+      :dangling_link(link) => "link {link} ends at a node that isn't in the graph"
+      :prices_too_large => "the prices, without their signs, add up to more than {max_total_price}"
+    }
+  }
+}
+
+// Several links may join the same two nodes, and a link may join a node to itself.
+pub fn Graph.new(node_count: Size, take links: List<Link>) -> Graph fails GraphError {
+  if links.sum(link => i128(link.price).abs()) > max_total_price { fail :prices_too_large }
+
+  var links_at = List.filled(node_count, List<Int>())
+  for number, link in links {
+    if not (0 <= link.a < node_count and 0 <= link.b < node_count) { fail :dangling_link(number) }
+    links_at[link.a].push(number)
+    links_at[link.b].push(number)
+  }
+
+  Graph { node_count, links, links_at }
+}
