@@ -3,4 +3,4 @@
 
 pub module
 
-part src/graphs
+part src/graphs, src/search, src/routes

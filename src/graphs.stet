@@ -15,6 +15,10 @@ pub type Graph {
   links_at: List<List<Int>>,  // For each node, the numbers of the links that touch it.
 }
 
+// A route or a spanning tree, as the numbers of its links and the sum of their prices. A route's
+// links are in the order that they're traveled.
+pub data Plan { links: List<Int>, cost: Int }
+
 pub type GraphError = dangling_link(Int) | prices_too_large
 
 GraphError is Shown {
@@ -38,4 +42,10 @@ pub fn Graph.new(node_count: Size, take links: List<Link>) -> Graph fails GraphE
   }
 
   Graph { node_count, links, links_at }
+}
+
+fn Link.touches(self, node: Int) -> Bool { node == @a or node == @b }
+
+fn Link.other_end(self, node: Int) -> Int {
+  if node == @a { @b } else { @a }
 }

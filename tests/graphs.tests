@@ -1,3 +1,5 @@
+import detour { Graph, Link, max_total_price }
+
 test "a link has to end at nodes of the graph" {
   good = Link { a: 0, b: 1, price: 1 }
   outside = each(-1, 2, Int.max_value())
