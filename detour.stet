@@ -3,4 +3,6 @@
 
 pub module
 
-part src/graphs, src/search, src/routes
+import graph { UnionFind }
+
+part src/graphs, src/search, src/routes, src/trees

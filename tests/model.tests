@@ -41,3 +41,24 @@ pub fn all_routes(links: [Link], from: Int, to: Int, visited: [Int] = []) -> Lis
 pub fn least_cost(links: [Link], plans: [List<Int>]) -> Int? {
   plans.map(plan => cost_of(links, plan)).min()
 }
+
+pub fn is_spanning_tree(graph: Graph, plan: [Int]) -> Bool {
+  var piece = List.filled_by(graph.node_count, node => node)
+  for number in plan {
+    (a, b) = (piece[graph.links[number].a], piece[graph.links[number].b])
+    if a == b { return false }
+    piece = piece.map(each => if each == a { b } else { each })
+  }
+
+  piece.all(each => each == piece[0])
+}
+
+// Every spanning tree, with its links in order of their numbers.
+pub fn all_trees(graph: Graph) -> List<List<Int>> {
+  var choices: List<List<Int>> = [[]]
+  for number in 0..graph.links.size {
+    choices += choices.filter(plan => plan.size < graph.node_count - 1).map(plan => plan + [number])
+  }
+
+  choices.filter(plan => is_spanning_tree(graph, plan))
+}
