@@ -4,5 +4,6 @@
 pub module
 
 import graph { UnionFind }
+import ./src/cuts { Offer, cheapest_crossings }
 
-part src/graphs, src/search, src/routes, src/trees
+part src/graphs, src/reports, src/search, src/routes, src/trees

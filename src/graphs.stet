@@ -44,7 +44,14 @@ pub fn Graph.new(node_count: Size, take links: List<Link>) -> Graph fails GraphE
   Graph { node_count, links, links_at }
 }
 
-fn Link.touches(self, node: Int) -> Bool { node == @a or node == @b }
+fn Graph.has_link(self, number: Int) -> Bool { 0 <= number < @links.size }
+
+// Returns a flag for each link of the graph, which is set if the plan has it.
+fn Graph.mark_links(self, plan: [Int]) -> List<Bool> {
+  var is_marked = List.filled(@links.size, false)
+  for number in plan { is_marked[number] = true }
+  is_marked
+}
 
 fn Link.other_end(self, node: Int) -> Int {
   if node == @a { @b } else { @a }

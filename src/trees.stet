@@ -1,6 +1,18 @@
 // Minimum spanning trees.
 part of detour
 
+pub type TreeError = no_such_link(Int) | leaves_out(Int) | too_many_links
+
+TreeError is Shown {
+  fn text(self) -> Text {
+    match self {
+      :no_such_link(link) => "there's no link {link}"
+      :leaves_out(node) => "the tree doesn't join node {node} to node 0"
+      :too_many_links => "the tree has a cycle, or lists a link twice"
+    }
+  }
+}
+
 // Returns a cheapest spanning tree, or none if the graph isn't connected. This is Kruskal's
 // algorithm, so the links come cheapest first.
 pub fn Graph.cheapest_tree(self) -> Plan? {
@@ -17,4 +29,76 @@ pub fn Graph.cheapest_tree(self) -> Plan? {
   }
 
   if tree.links.size < @node_count - 1 { none } else { tree }
+}
+
+// Says what replaces each link of a minimum spanning tree. The links may be in any order.
+pub fn Graph.assess_tree(self, tree: [Int]) -> Report fails TreeError | NotOptimal {
+  if tree.find_where(number => not @has_link(number)) is some(at) {
+    fail TreeError.no_such_link(tree[at])
+  }
+
+  is_in_tree = @mark_links(tree)
+  rooted = @root_tree(is_in_tree)
+  if tree.size != rooted.links.size { fail TreeError.too_many_links }
+
+  bridges = cheapest_crossings(rooted.parents, @tree_offers(rooted, is_in_tree))
+  var findings = List<Finding>()
+  for at, link in rooted.links {
+    price = @links[link].price
+    replacement = bridges[at + 1].map(offer => Replacement {
+      bridge: offer.link,
+      extra_cost: offer.cost - price,
+    })
+
+    // A tree is a cheapest one exactly when no single swap improves it.
+    if replacement is some(found) and found.extra_cost < 0 {
+      fail NotOptimal { cheaper: @cheapest_tree() else panic("a graph with a tree is connected") }
+    }
+
+    findings.push(Finding.new(link, price, none, replacement))
+  }
+
+  Report.new(Plan { links: tree, cost: tree.sum(number => @links[number].price) }, findings)
+}
+
+// A spanning tree that hangs from node 0, in the form that cuts.stet works on. Node n is at
+// places[n], and links[p - 1] joins place p to parents[p].
+data RootedTree { places: List<Int>, parents: List<Int>, links: List<Int> }
+
+// Numbers the nodes breadth first, along the marked links. A link that closes a cycle is left out.
+fn Graph.root_tree(self, is_in_tree: [Bool]) -> RootedTree fails TreeError {
+  if @node_count == 0 { return RootedTree { places: [], parents: [], links: [] } }
+
+  unplaced = -1
+  var places = List.filled(@node_count, unplaced), nodes: List<Int> = [0]
+  var parents: List<Int> = [0], links = List<Int>(), parent = 0
+  places[0] = 0
+  while parent < nodes.size {
+    for number in @links_at[nodes[parent]] {
+      if not is_in_tree[number] { continue }
+      child = @links[number].other_end(nodes[parent])
+      if places[child] != unplaced { continue }
+      places[child] = nodes.size
+      nodes.push(child)
+      parents.push(parent)
+      links.push(number)
+    }
+
+    parent += 1
+  }
+
+  if places.find(unplaced) is some(node) { fail :leaves_out(node) }
+  RootedTree { places, parents, links }
+}
+
+// Each link outside the tree offers to stand in, at its own price.
+fn Graph.tree_offers(self, rooted: RootedTree, is_in_tree: [Bool]) -> List<Offer> {
+  var offers = List<Offer>()
+  for number, link in @links {
+    if is_in_tree[number] { continue }
+    (a, b) = (rooted.places[link.a], rooted.places[link.b])
+    offers.push(Offer { link: number, a, b, cost: link.price })
+  }
+
+  offers
 }

@@ -1,5 +1,5 @@
 // Slow, plain answers to test the package against. Nothing here calls its algorithms.
-import detour { Graph, Link }
+import detour { Finding, Graph, Link, Report }
 import random
 
 pub fn graph_of(node_count: Size, links: [(Int, Int, Int)]) -> Graph {
@@ -61,4 +61,51 @@ pub fn all_trees(graph: Graph) -> List<List<Int>> {
   }
 
   choices.filter(plan => is_spanning_tree(graph, plan))
+}
+
+// Whether any plan is cheaper than this one, once a link has a new price.
+fn is_beaten(links: [Link], plans: [List<Int>], plan: [Int], link: Int, price: Int) -> Bool {
+  var repriced = copy links
+  repriced[link].price = price
+  least_cost(repriced, plans) != cost_of(repriced, plan)
+}
+
+// Compares a report with a list of all the plans that there are.
+pub fn expect_right_report(links: [Link], plans: [List<Int>], plan: [Int], report: Report) {
+  expect report.plan.links == plan and report.plan.cost == cost_of(links, plan)
+  expect report.ranked.map(finding => finding.link).sorted() == plan.sorted()
+  expect_ranked(report.ranked)
+
+  for finding in report.ranked {
+    others = plans.filter(other => not other.has(finding.link))
+    match finding.fallback {
+      :indispensable => expect others.is_empty()
+      :replaced(replacement) => {
+        cost = report.plan.cost + replacement.extra_cost
+        expect least_cost(links, others) == cost
+        expect not plan.has(replacement.bridge)
+        expect least_cost(links, others.filter(other => other.has(replacement.bridge))) == cost
+      }
+    }
+
+    // No generated graph's prices add up to 10,000.
+    highest = finding.prices.highest else 10_000
+    for price in [finding.prices.lowest else -10_000, highest] {
+      expect finding.prices.has(price) and not is_beaten(links, plans, plan, finding.link, price)
+    }
+
+    if finding.prices.highest is not none {
+      expect not finding.prices.has(highest + 1)
+      expect is_beaten(links, plans, plan, finding.link, highest + 1)
+    }
+  }
+}
+
+fn expect_ranked(ranked: [Finding]) {
+  keys = ranked.map(finding => match finding.fallback {
+    :indispensable => (Int.min_value(), finding.link)
+    :replaced(replacement) => (-replacement.extra_cost, finding.link)
+  })
+
+  expect keys.is_sorted()
 }

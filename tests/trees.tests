@@ -1,6 +1,6 @@
-import detour { Plan }
+import detour { Finding, NotOptimal, Plan, PriceRange, Replacement, TreeError }
 import random
-import ./model { all_trees, cost_of, graph_of, least_cost, random_graph }
+import ./model { all_trees, cost_of, expect_right_report, graph_of, least_cost, random_graph }
 
 test "only a connected graph has a spanning tree" {
   links: List<(Int, Int, Int)> = [(0, 1, 3), (1, 2, 5), (2, 0, -1)]
@@ -17,5 +17,68 @@ test "the cheapest tree is the cheapest of all trees" (seed: u32) {
   expect found?.cost == least_cost(graph.links, trees)
   if found is some(plan) {
     expect trees.has(plan.links.sorted()) and plan.cost == cost_of(graph.links, plan.links)
+  }
+}
+
+// A triangle, with node 3 hanging from one corner.
+const kite: List<(Int, Int, Int)> = [(0, 1, 1), (1, 2, 4), (2, 0, 6), (2, 3, 9)]
+
+test "a tree's links are ranked by how much they'd be missed" {
+  report = graph_of(4, kite).assess_tree([1, 0, 3])
+  expect report.plan == Plan { links: [1, 0, 3], cost: 14 }
+
+  up_to_six = PriceRange { lowest: none, highest: 6 }
+  expect report.ranked == [
+    Finding {
+      link: 3,
+      fallback: :indispensable,
+      prices: PriceRange { lowest: none, highest: none },
+    },
+    Finding {
+      link: 0,
+      fallback: :replaced(Replacement { bridge: 2, extra_cost: 5 }),
+      prices: up_to_six,
+    },
+    Finding {
+      link: 1,
+      fallback: :replaced(Replacement { bridge: 2, extra_cost: 2 }),
+      prices: up_to_six,
+    },
+  ]
+}
+
+test "what isn't a spanning tree is refused" {
+  graph = graph_of(4, kite)
+  expect graph.assess_tree([0, 1, 4]) fails TreeError.no_such_link(4)
+  expect graph.assess_tree([-1]) fails TreeError.no_such_link(-1)
+  expect graph.assess_tree([0, 1, 2]) fails TreeError.leaves_out(3)
+  expect graph.assess_tree([0, 0, 3]) fails TreeError.leaves_out(2)
+  expect graph.assess_tree([0, 1, 3, each(2, 3)]) fails TreeError.too_many_links
+  expect graph_of(1, [(0, 0, -1)]).assess_tree([0]) fails TreeError.too_many_links
+}
+
+test "a graph of one node or none has an empty tree" {
+  expect graph_of(each(0, 1), []).assess_tree([]).ranked.is_empty()
+}
+
+test "every best tree gets the right report, and every other a cheaper tree" (seed: u32) {
+  var rng = random.new(seed)
+  graph = random_graph(edit rng, 6, -2)
+  trees = all_trees(graph)
+  for in_order in trees {
+    var tree = copy in_order
+    rng.shuffle(edit tree)
+    report = graph.assess_tree(tree) catch NotOptimal(refusal) {
+      cheaper = refusal.cheaper
+      expect trees.has(cheaper.links.sorted())
+        and cheaper.cost == cost_of(graph.links, cheaper.links)
+      expect cheaper.cost < cost_of(graph.links, tree)
+      expect cheaper.cost == least_cost(graph.links, trees)
+      continue
+    }
+
+    expect report.plan.cost == least_cost(graph.links, trees)
+    expect_right_report(graph.links, trees, tree, report)
+    expect report.ranked.all(finding => finding.prices.lowest is none)
   }
 }

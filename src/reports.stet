@@ -1,0 +1,55 @@
+// What an assessment says, in the same form for routes and for trees.
+part of detour
+
+// The bridge is the link that crosses the gap, and is never one of the plan's own. The extra cost
+// is how much more the best plan costs once the link has failed.
+pub data Replacement { bridge: Int, extra_cost: Int }
+
+pub type Fallback = indispensable | replaced(Replacement)
+
+// Both ends are included, and none means that there's no limit on that side.
+pub data PriceRange { lowest: Int?, highest: Int? }
+
+pub fn PriceRange.has(self, price: Int) -> Bool {
+  (@lowest else price) <= price <= (@highest else price)
+}
+
+// What's known of one link of the plan. While its price is within `prices` and the other prices
+// stay as they are, no plan is cheaper than this one.
+pub data Finding { link: Int, fallback: Fallback, prices: PriceRange }
+
+// A link's price can rise by as much as it would cost to do without it.
+fn Finding.new(link: Int, price: Int, lowest: Int?, replacement: Replacement?) -> Finding {
+  Finding {
+    link,
+    fallback: if replacement is some(found) { :replaced(found) } else { :indispensable },
+    prices: PriceRange { lowest, highest: replacement.map(found => price + found.extra_cost) },
+  }
+}
+
+// Lower for a link that would be missed more.
+fn Finding.rank_key(self) -> Int {
+  match @fallback {
+    :indispensable => Int.min_value()
+    :replaced(replacement) => -replacement.extra_cost
+  }
+}
+
+// `ranked` has a finding for each link of the plan. Indispensable links come first, and then the
+// rest by falling extra cost. Links that tie are in order of their numbers.
+pub type Report { pub readonly plan: Plan, pub readonly ranked: List<Finding> }
+
+fn Report.new(take plan: Plan, take findings: List<Finding>) -> Report {
+  findings.sort_by_int(finding => finding.link)
+  findings.sort_by_int(finding => finding.rank_key())
+  Report { plan, ranked: findings }
+}
+
+// The refusal of a plan that isn't the best. `cheaper` is a best one, so it would be accepted.
+pub data NotOptimal { cheaper: Plan }
+
+NotOptimal is Shown {
+  fn text(self) -> Text {
+    "the plan isn't the best, since another costs only {@cheaper.cost}"
+  }
+}
