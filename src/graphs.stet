@@ -53,6 +53,8 @@ fn Graph.mark_links(self, plan: [Int]) -> List<Bool> {
   is_marked
 }
 
+fn Link.touches(self, node: Int) -> Bool { node == @a or node == @b }
+
 fn Link.other_end(self, node: Int) -> Int {
   if node == @a { @b } else { @a }
 }

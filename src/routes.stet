@@ -1,13 +1,24 @@
 // Shortest routes.
 part of detour
 
-pub type RouteError = no_such_node(Int) | negative_price(Int)
+pub type RouteError =
+  | no_such_node(Int)
+  | no_such_link(Int)
+  | negative_price(Int)
+  | breaks_at(Int)
+  | ends_at(Int)
+  | revisits(Int)
 
 RouteError is Shown {
   fn text(self) -> Text {
     match self {
       :no_such_node(node) => "there's no node {node}"
+      :no_such_link(link) => "there's no link {link}"
       :negative_price(link) => "link {link} has a negative price, which routes don't allow"
+      :breaks_at(index) =>
+        "the route's link at index {index} doesn't start where the route has got to"
+      :ends_at(node) => "the route ends at node {node}, which isn't its destination"
+      :revisits(node) => "the route passes node {node} twice"
     }
   }
 }
@@ -15,9 +26,48 @@ RouteError is Shown {
 // Returns a cheapest route, or none if the two nodes aren't connected.
 pub fn Graph.shortest_route(self, from: Int, to: Int) -> Plan? fails RouteError {
   @check_trip(from, to)
-  ways = @search(to)
+  ways = @search(to, @mark_links([]))
   arrival = try ways.arrivals[from]
-  Plan { links: ways.links_back(@links, from), cost: arrival.cost }
+  Plan { links: ways.links_back(@links, from), cost: arrival.length.cost }
+}
+
+// Says what replaces each link of a shortest route, given in order from `from` to `to`.
+//
+// This is the method of Malik, Mittal and Gupta. A best detour takes a best way from the start,
+// crosses one bridge, and takes a best way to the end, so one search from each end prices them all.
+pub fn Graph.assess_route(self, from: Int, to: Int, route: [Int]) -> Report
+    fails RouteError | NotOptimal {
+  @check_trip(from, to)
+  stops = @follow(from, to, route)
+  is_on_route = @mark_links(route)
+  outward = @search(from, is_on_route)
+  cost = outward.length_to(to).cost
+
+  // A route that repeats its links can cost more than an Int holds.
+  if cost < route.sum(number => i128(@links[number].price)) {
+    fail NotOptimal { cheaper: Plan { links: outward.links_back(@links, to).reversed(), cost } }
+  }
+
+  // A loop that has got this far is free. It's refused since its links have no gap to bridge.
+  var seen = Set<Int>()
+  for stop in stops {
+    if not seen.add(stop) { fail RouteError.revisits(stop) }
+  }
+
+  homeward = @search(to, is_on_route)
+  parents = List.filled_by(stops.size, place => max(place - 1, 0))
+  bridges = cheapest_crossings(parents, @route_offers(outward, homeward, is_on_route))
+  var findings = List<Finding>()
+  for at, link in route {
+    replacement = bridges[at + 1].map(offer => Replacement {
+      bridge: offer.link,
+      extra_cost: offer.cost - cost,
+    })
+
+    findings.push(Finding.new(link, @links[link].price, 0, replacement))
+  }
+
+  Report.new(Plan { links: route, cost }, findings)
 }
 
 fn Graph.check_trip(self, from: Int, to: Int) fails RouteError {
@@ -26,4 +76,46 @@ fn Graph.check_trip(self, from: Int, to: Int) fails RouteError {
 
   // Going back and forth along such a link would make any route cheaper, without end.
   if @links.find_where(link => link.price < 0) is some(number) { fail :negative_price(number) }
+}
+
+// Returns the nodes that a route passes, including both its ends.
+fn Graph.follow(self, from: Int, to: Int, route: [Int]) -> List<Int> fails RouteError {
+  var stops: List<Int> = [from], node = from
+  for at, number in route {
+    if not @has_link(number) { fail :no_such_link(number) }
+    if not @links[number].touches(node) { fail :breaks_at(at) }
+    node = @links[number].other_end(node)
+    stops.push(node)
+  }
+
+  if node != to { fail :ends_at(node) }
+  stops
+}
+
+// A node's place is the stop where the best way to it leaves the route. A link between two places
+// offers a detour round the part of the route that lies between them.
+fn Graph.route_offers(self, outward: Ways, homeward: Ways, is_on_route: [Bool]) -> List<Offer> {
+  var offers = List<Offer>()
+  for number, link in @links {
+    if is_on_route[number] or outward.arrivals[link.a] is none { continue }
+    (near, far) = outward.in_route_order(link)
+    way_in = outward.length_to(near)
+    (a, b) = (way_in.on_route, outward.length_to(far).on_route)
+    if a == b { continue }
+
+    way_out = homeward.length_to(far)
+    cost = way_in.cost + link.price + way_out.cost
+    offers.push(Offer { link: number, a, b, cost, tie_break: way_in.off_route + way_out.off_route })
+  }
+
+  offers
+}
+
+// A link's ends, beginning with the one whose way leaves the route sooner.
+fn Ways.in_route_order(self, link: Link) -> (Int, Int) {
+  if @length_to(link.a).on_route <= @length_to(link.b).on_route {
+    (link.a, link.b)
+  } else {
+    (link.b, link.a)
+  }
 }

@@ -1,6 +1,6 @@
-import detour { Plan }
+import detour { NotOptimal, Plan, PriceRange, Replacement, RouteError, max_total_price }
 import random
-import ./model { all_routes, cost_of, graph_of, least_cost, random_graph }
+import ./model { all_routes, cost_of, expect_right_report, graph_of, least_cost, random_graph }
 
 test "the shortest route needn't have the fewest links" {
   graph = graph_of(4, [(0, 2, 5), (1, 0, 2), (1, 2, 2)])
@@ -25,5 +25,71 @@ test "the shortest route is the cheapest of all routes" (seed: u32) {
   expect found?.cost == least_cost(graph.links, routes)
   if found is some(plan) {
     expect routes.has(plan.links) and plan.cost == cost_of(graph.links, plan.links)
+  }
+}
+
+// The route 0 - 1 - 2 - 3, with a way round its first two links by node 4, and one beside the
+// second.
+const bypass: List<(Int, Int, Int)> = [
+  (0, 1, 2),
+  (1, 2, 2),
+  (3, 2, 1),
+  (0, 4, 5),
+  (4, 2, 6),
+  (2, 1, 3),
+]
+
+test "a route's links are ranked by how much they'd be missed" {
+  report = graph_of(5, bypass).assess_route(0, 3, [0, 1, 2])
+  expect report.plan == Plan { links: [0, 1, 2], cost: 5 }
+  expect report.ranked.map(finding => finding.link) == [2, 0, 1]
+  expect report.ranked.map(finding => finding.fallback) == [
+    :indispensable,
+    :replaced(Replacement { bridge: 4, extra_cost: 7 }),
+    :replaced(Replacement { bridge: 5, extra_cost: 1 }),
+  ]
+
+  expect report.ranked[0].prices == PriceRange { lowest: 0, highest: none }
+  expect report.ranked[1].prices == PriceRange { lowest: 0, highest: 9 }
+}
+
+test "what isn't a route is refused" {
+  graph = graph_of(5, bypass)
+  expect graph.assess_route(0, 5, []) fails RouteError.no_such_node(5)
+  expect graph.assess_route(0, 3, [0, 6]) fails RouteError.no_such_link(6)
+  expect graph.assess_route(0, 3, [0, 2, 1]) fails RouteError.breaks_at(1)
+  expect graph.assess_route(0, 3, [0, 1]) fails RouteError.ends_at(2)
+  expect graph.assess_route(0, 3, []) fails RouteError.ends_at(0)
+  expect graph_of(2, [(0, 1, -1)]).assess_route(0, 1, [0]) fails RouteError.negative_price(0)
+}
+
+test "a route with a loop is refused, with a cheaper one if the loop has a cost" {
+  expect graph_of(2, [(0, 1, 0)]).assess_route(0, 1, [0, 0, 0]) fails RouteError.revisits(0)
+
+  price = each(1, max_total_price)
+  expect graph_of(2, [(0, 1, price)]).assess_route(0, 1, [0, 0, 0]) fails NotOptimal {
+    cheaper: Plan { links: [0], cost: price },
+  }
+}
+
+test "every best route gets the right report, and every other a cheaper route" (seed: u32) {
+  var rng = random.new(seed)
+  graph = random_graph(edit rng, 8, 0)
+  from = rng.below(graph.node_count)
+  for to in 0..graph.node_count {
+    routes = all_routes(graph.links, from, to)
+    for route in routes {
+      report = graph.assess_route(from, to, route) catch NotOptimal(refusal) {
+        cheaper = refusal.cheaper
+        expect routes.has(cheaper.links) and cheaper.cost == cost_of(graph.links, cheaper.links)
+        expect cheaper.cost < cost_of(graph.links, route)
+        expect cheaper.cost == least_cost(graph.links, routes)
+        continue
+      }
+
+      expect report.plan.cost == least_cost(graph.links, routes)
+      expect_right_report(graph.links, routes, route, report)
+      expect report.ranked.all(finding => finding.prices.lowest == 0)
+    }
   }
 }
