@@ -37,12 +37,41 @@ fn Finding.rank_key(self) -> Int {
 
 // `ranked` has a finding for each link of the plan. Indispensable links come first, and then the
 // rest by falling extra cost. Links that tie are in order of their numbers.
-pub type Report { pub readonly plan: Plan, pub readonly ranked: List<Finding> }
+pub type Report {
+  pub readonly plan: Plan,
+  pub readonly ranked: List<Finding>,
+  ranks: Map<Int, Int>,  // For each link of the plan, its index in `ranked`.
+  kind: PlanKind,
+}
 
-fn Report.new(take plan: Plan, take findings: List<Finding>) -> Report {
+type PlanKind = tree | route(Detours)
+
+fn Report.new(take plan: Plan, take findings: List<Finding>, take kind: PlanKind) -> Report {
   findings.sort_by_int(finding => finding.link)
   findings.sort_by_int(finding => finding.rank_key())
-  Report { plan, ranked: findings }
+
+  var ranks = Map<Int, Int>()
+  for rank, finding in findings { ranks[finding.link] = rank }
+  Report { plan, ranked: findings, ranks, kind }
+}
+
+// Returns none if the link isn't one of the plan's.
+pub fn Report.finding(self, link: Int) -> Finding? { @ranked[try @ranks.get(link)] }
+
+// Returns the best plan that does without a link, or none if the link is indispensable. If the plan
+// doesn't use the link, that's the plan itself.
+//
+// It takes time in proportion to the plan that it returns. A report doesn't list them all, since
+// together they can be as large as the square of the graph.
+pub fn Report.without(self, link: Int) -> Plan? {
+  finding = @finding(link) else return @plan
+  :replaced(replacement) = finding.fallback else return none
+  links = match @kind {
+    :tree => @plan.links.map(number => if number == link { replacement.bridge } else { number })
+    :route(detours) => detours.across(replacement.bridge)
+  }
+
+  Plan { links, cost: @plan.cost + replacement.extra_cost }
 }
 
 // The refusal of a plan that isn't the best. `cheaper` is a best one, so it would be accepted.

@@ -67,7 +67,11 @@ pub fn Graph.assess_route(self, from: Int, to: Int, route: [Int]) -> Report
     findings.push(Finding.new(link, @links[link].price, 0, replacement))
   }
 
-  Report.new(Plan { links: route, cost }, findings)
+  Report.new(Plan { links: route, cost }, findings, :route(Detours {
+    links: @links,
+    outward,
+    homeward,
+  }))
 }
 
 fn Graph.check_trip(self, from: Int, to: Int) fails RouteError {
@@ -118,4 +122,12 @@ fn Ways.in_route_order(self, link: Link) -> (Int, Int) {
   } else {
     (link.b, link.a)
   }
+}
+
+// What a report keeps, so that it can spell out a detour when it's asked for one.
+data Detours { links: List<Link>, outward: Ways, homeward: Ways }
+
+fn Detours.across(self, bridge: Int) -> List<Int> {
+  (near, far) = @outward.in_route_order(@links[bridge])
+  @outward.links_back(@links, near).reversed() + [bridge] + @homeward.links_back(@links, far)
 }

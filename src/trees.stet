@@ -58,7 +58,7 @@ pub fn Graph.assess_tree(self, tree: [Int]) -> Report fails TreeError | NotOptim
     findings.push(Finding.new(link, price, none, replacement))
   }
 
-  Report.new(Plan { links: tree, cost: tree.sum(number => @links[number].price) }, findings)
+  Report.new(Plan { links: tree, cost: tree.sum(number => @links[number].price) }, findings, :tree)
 }
 
 // A spanning tree that hangs from node 0, in the form that cuts.stet works on. Node n is at

@@ -75,16 +75,25 @@ pub fn expect_right_report(links: [Link], plans: [List<Int>], plan: [Int], repor
   expect report.plan.links == plan and report.plan.cost == cost_of(links, plan)
   expect report.ranked.map(finding => finding.link).sorted() == plan.sorted()
   expect_ranked(report.ranked)
+  for link in -1..=links.size {
+    expect plan.has(link) or (report.finding(link) is none and report.without(link) == report.plan)
+  }
 
   for finding in report.ranked {
     others = plans.filter(other => not other.has(finding.link))
+    expect report.finding(finding.link) == finding
     match finding.fallback {
-      :indispensable => expect others.is_empty()
+      :indispensable => expect others.is_empty() and report.without(finding.link) is none
       :replaced(replacement) => {
         cost = report.plan.cost + replacement.extra_cost
         expect least_cost(links, others) == cost
         expect not plan.has(replacement.bridge)
         expect least_cost(links, others.filter(other => other.has(replacement.bridge))) == cost
+
+        instead = report.without(finding.link) else panic("a replaced link has a replacement")
+        expect instead.cost == cost and instead.links.has(replacement.bridge)
+        expect cost_of(links, instead.links) == cost
+        expect others.any(other => other.sorted() == instead.links.sorted())
       }
     }
 

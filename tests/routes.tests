@@ -53,6 +53,32 @@ test "a route's links are ranked by how much they'd be missed" {
   expect report.ranked[1].prices == PriceRange { lowest: 0, highest: 9 }
 }
 
+test "a detour is spelled out from start to end" {
+  report = graph_of(5, bypass).assess_route(3, 0, [2, 1, 0])
+  expect report.without(0) == Plan { links: [2, 4, 3], cost: 12 }
+  expect report.without(1) == Plan { links: [2, 5, 0], cost: 6 }
+  expect report.without(2) is none
+}
+
+test "with free links, a detour neither loops nor goes back over the failed link" {
+  // Every route costs 0, so only the tie-breaking keeps a detour straight. Each order of the links
+  // breaks the ties in the search differently.
+  var rng = random.new(each(0..200))
+  var links: List<(Int, Int, Int)> = []
+  for a in 0..5 {
+    for b in 0..a {
+      if rng.chance(0.7) { links.push((a, b, 0)) }
+    }
+  }
+
+  rng.shuffle(edit links)
+  graph = graph_of(5, links)
+  routes = all_routes(graph.links, 0, 4)
+  for route in routes {
+    expect_right_report(graph.links, routes, route, graph.assess_route(0, 4, route))
+  }
+}
+
 test "what isn't a route is refused" {
   graph = graph_of(5, bypass)
   expect graph.assess_route(0, 5, []) fails RouteError.no_such_node(5)
@@ -90,6 +116,9 @@ test "every best route gets the right report, and every other a cheaper route" (
       expect report.plan.cost == least_cost(graph.links, routes)
       expect_right_report(graph.links, routes, route, report)
       expect report.ranked.all(finding => finding.prices.lowest == 0)
+
+      // Unlike a tree's, a detour's links have to be in order.
+      expect route.filter_map(link => report.without(link)).all(detour => routes.has(detour.links))
     }
   }
 }
