@@ -1,0 +1,90 @@
+// Graphs that are too large to list every plan of are solved again without each link, by the
+// standard library's algorithms.
+import detour { Graph, Link, max_total_price }
+import graph { Network }
+import random
+import ./model { cost_of, graph_of, is_spanning_tree, random_graph }
+
+// The graph without one link, in the library's form.
+fn network_without(whole: Graph, failed: Int) -> (Network, List<u32>) {
+  var links = copy whole.links
+  links.remove(failed)
+  network = Network.undirected(whole.node_count, links.map(link => (link.a, link.b)))
+  (network else panic("the links are a graph's"), links.map(link => u32(link.price)))
+}
+
+fn expect_route(links: [Link], from: Int, to: Int, route: [Int]) {
+  var stops: List<Int> = [from]
+  for number in route {
+    (link, node) = (links[number], stops[stops.size - 1])
+    next = link.a + link.b - node
+    expect (link.a == node or link.b == node) and not stops.has(next)
+    stops.push(next)
+  }
+
+  expect stops.last() == to
+}
+
+test "a detour costs what solving again gives" (seed: u32) {
+  var rng = random.new(seed)
+  whole = random_graph(edit rng, 200, 0)
+  for _ in 0..4 {
+    (from, to) = (rng.below(whole.node_count), rng.below(whole.node_count))
+    route = whole.shortest_route(from, to) else continue
+    report = whole.assess_route(from, to, route.links)
+    for failed in route.links {
+      (network, prices) = network_without(whole, failed)
+      instead = report.without(failed)
+      expect instead?.cost == network.shortest_paths([from], prices).cost(to)
+      if instead is some(plan) {
+        expect_route(whole.links, from, to, plan.links)
+        expect not plan.links.has(failed) and plan.cost == cost_of(whole.links, plan.links)
+      }
+    }
+  }
+}
+
+test "a mended tree costs what solving again gives" (seed: u32) {
+  var rng = random.new(seed)
+  pieces = random_graph(edit rng, 60, 0)
+
+  // A random tree is added, so that the graph is connected.
+  var links = copy pieces.links
+  for a in 1..pieces.node_count { links.push(Link { a, b: rng.below(a), price: rng.below(9) }) }
+  whole = Graph(pieces.node_count, links)
+  tree = whole.cheapest_tree() else panic("the graph is connected")
+  report = whole.assess_tree(tree.links)
+  for failed in tree.links {
+    (network, prices) = network_without(whole, failed)
+    forest = network.minimum_spanning_tree(prices)
+    instead = report.without(failed)
+    expect (instead is none) == (forest.size < tree.links.size)
+    if instead is some(plan) {
+      expect plan.cost == forest.sum(number => Int(prices[number]))
+      expect is_spanning_tree(whole, plan.links) and not plan.links.has(failed)
+      expect plan.cost == cost_of(whole.links, plan.links)
+    }
+  }
+}
+
+test "the largest prices don't overflow" {
+  // All the rest of the limit goes to each link in turn: on the route, beside it, and at a dead
+  // end.
+  large = each(0..5)
+  prices = List.filled_by(5, number => if number == large { max_total_price - 4 } else { 1 })
+  whole = graph_of(5, [
+    (0, 1, prices[0]),
+    (1, 2, prices[1]),
+    (0, 3, prices[2]),
+    (3, 2, prices[3]),
+    (1, 4, prices[4]),
+  ])
+  route = whole.shortest_route(0, 2) else panic("the graph is connected")
+  detour = whole.assess_route(0, 2, route.links).without(route.links[0])
+  expect detour?.cost == if large == 4 { 2 } else { max_total_price - 3 }
+
+  lowest = -max_total_price + 1
+  finding = graph_of(2, [(0, 1, lowest), (0, 1, 1)]).assess_tree([0]).ranked[0]
+  expect finding.fallback is :replaced(found) and found.extra_cost == max_total_price
+  expect finding.prices.highest == 1
+}
