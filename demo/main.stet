@@ -1,0 +1,55 @@
+// A program that uses the package. It asks which roads a valley would miss most, first on the way
+// from the harbor to the mine, and then among those that are cheapest to keep clear of snow.
+import detour { Graph, Link, NotOptimal, Report }
+
+const towns: List<Text> = ["Harbor", "Mill", "Ford", "Abbey", "Pass", "Mine"]
+
+const roads: List<Link> = [
+  Link { a: 0, b: 1, price: 4 },
+  Link { a: 1, b: 2, price: 3 },
+  Link { a: 2, b: 4, price: 5 },
+  Link { a: 4, b: 5, price: 6 },
+  Link { a: 0, b: 3, price: 9 },
+  Link { a: 3, b: 2, price: 2 },
+  Link { a: 3, b: 4, price: 8 },
+]
+
+fn road_name(road: Int) -> Text { "{towns[roads[road].a]}-{towns[roads[road].b]}" }
+
+fn road_names(plan: [Int]) -> Text { plan.map(road_name).join(", ") }
+
+fn print_report(title: Str, report: Report) {
+  Console.print("{title} costs {report.plan.cost}.")
+  for finding in report.ranked {
+    road = "  {road_name(finding.link)} ({roads[finding.link].price})"
+    match finding.fallback {
+      :indispensable => Console.print("{road} is indispensable")
+      :replaced(by) => {
+        highest = finding.prices.highest else panic("only an indispensable link has no limit")
+        Console.print(
+          "{road} is worth up to {highest}. {road_name(by.bridge)} bridges it for {by.extra_cost} more"
+        )
+      }
+    }
+  }
+}
+
+fn main() {
+  valley = Graph(towns.size, roads)
+  (harbor, mine) = (0, 5)
+
+  // The usual way, by the abbey, is refused. The refusal has the best route, so that's assessed.
+  trip = valley.assess_route(harbor, mine, [4, 6, 3]) catch NotOptimal(refusal) {
+    Console.print("The usual way isn't the best. Take {road_names(refusal.cheaper.links)}.")
+    valley.assess_route(harbor, mine, refusal.cheaper.links)
+  }
+
+  print_report("The route", trip)
+  if trip.without(1) is some(detour) {
+    Console.print("With {road_name(1)} closed, take {road_names(detour.links)}.")
+  }
+
+  if valley.cheapest_tree() is some(tree) {
+    print_report("The tree", valley.assess_tree(tree.links))
+  }
+}

@@ -1,0 +1,23 @@
+import system { FakeLog, FakeStdout }
+
+test "the demo prints the valley's reports" {
+  var stdout = FakeStdout.new()
+  code = with Console = edit stdout, Log = FakeLog.new() { main() }
+  expect code == 0
+  expect stdout.out.utf8_lossy() == """
+    The usual way isn't the best. Take Harbor-Mill, Mill-Ford, Ford-Pass, Pass-Mine.
+    The route costs 18.
+      Pass-Mine (6) is indispensable
+      Ford-Pass (5) is worth up to 10. Abbey-Pass bridges it for 5 more
+      Harbor-Mill (4) is worth up to 8. Abbey-Ford bridges it for 4 more
+      Mill-Ford (3) is worth up to 7. Abbey-Ford bridges it for 4 more
+    With Mill-Ford closed, take Harbor-Abbey, Abbey-Ford, Ford-Pass, Pass-Mine.
+    The tree costs 20.
+      Pass-Mine (6) is indispensable
+      Mill-Ford (3) is worth up to 9. Harbor-Abbey bridges it for 6 more
+      Abbey-Ford (2) is worth up to 8. Abbey-Pass bridges it for 6 more
+      Harbor-Mill (4) is worth up to 9. Harbor-Abbey bridges it for 5 more
+      Ford-Pass (5) is worth up to 8. Abbey-Pass bridges it for 3 more
+
+    """
+}
