@@ -4,6 +4,6 @@
 pub module
 
 import graph { UnionFind }
-import ./src/cuts { Offer, cheapest_crossings }
+import ./src/cuts { Offer, cheapest_crossings, is_rooted }
 
 part src/graphs, src/reports, src/search, src/routes, src/trees

@@ -8,31 +8,133 @@
 // lower `tie_break` is preferred, and then the one that was offered first.
 pub data Offer { link: Int, a: Int, b: Int, cost: Int, tie_break: Int = 0 }
 
+pub spec fn is_rooted(parents: [Int]) -> Bool {
+  every place in 1..parents.size { 0 <= parents[place] < place }
+}
+
+// Whether a place is on the side of a cut that's away from the root.
+pub spec fn is_below(parents: [Int], place: Int, cut: Int) -> Bool {
+  claim if result { cut <= place }
+  decreases max(place, 0)
+
+  if place == cut { return true }
+  0 < place < parents.size
+    and 0 <= parents[place] < place
+    and is_below(parents, parents[place], cut)
+}
+
+pub spec fn crosses(parents: [Int], a: Int, b: Int, cut: Int) -> Bool {
+  is_below(parents, a, cut) != is_below(parents, b, cut)
+}
+
+// If the offer crosses the cut, then `best` has one for it that costs no more.
+pub spec fn is_matched(parents: [Int], best: [Offer?], offer: Offer, cut: Int) -> Bool {
+  not crosses(parents, offer.a, offer.b, cut)
+    or (best.get(cut) is some(some(found)) and found.cost <= offer.cost)
+}
+
 // Returns the best offer that crosses each cut. Item 0 is none, since the root has no cut.
 //
 // Each offer, cheapest first, takes the open cuts on the tree's path between its ends. It jumps
 // over those that are taken, so no cut is taken twice.
 pub fn cheapest_crossings(parents: [Int], take offers: List<Offer>) -> List<Offer?> {
-  offers.sort_by_int(offer => offer.tie_break)
-  offers.sort_by_int(offer => offer.cost)
+  proved require is_rooted(parents)
+  claim result.size == parents.size
+  claim every cut in 1..parents.size {
+    every offer in old offers { is_matched(parents, result, offer, cut) }
+  }
 
-  var best = List<Offer?>.filled(parents.size, none)
-  var jumps = List.filled_by(parents.size, place => place)
-  for offer in offers {
-    var a = offer.a, b = offer.b
-    while a != b {
-      // The higher number can't be an ancestor of the lower, so its cut lies between the two.
-      if a < b { swap(edit a, edit b) }
-      if jumps[a] == a {
-        best[a] = offer
-        jumps[a] = parents[a]
-      }
-
-      // Halving the path as it's climbed makes a climb take about log n steps on average.
-      jumps[a] = jumps[jumps[a]]
-      a = jumps[a]
+  claim every cut in 1..parents.size {
+    if result[cut] is some(found) {
+      (old offers).has(found) and crosses(parents, found.a, found.b, cut)
     }
   }
 
+  offers.sort_by_int(offer => offer.tie_break)
+  offers.sort_by_int(offer => offer.cost)
+  prove every offer in offers { (old offers).has(offer) }
+  prove every offer in old offers { offers.has(offer) }
+
+  var best = List<Offer?>.filled(parents.size, none)
+  var jumps = List.filled_by(parents.size, place => place)
+  for at, offer in offers {
+    invariant best.size == parents.size and jumps_are_sound(parents, best, jumps)
+    invariant every cut in 1..parents.size {
+      if best[cut] is some(found) {
+        offers.has(found)
+          and crosses(parents, found.a, found.b, cut)
+          and every later in at..offers.size { found.cost <= offers[later].cost }
+      }
+    }
+
+    invariant every cut in 1..parents.size {
+      every done in 0..at { is_matched(parents, best, offers[done], cut) }
+    }
+
+    take_open_cuts(parents, offer, edit best, edit jumps)
+  }
+
   best
+}
+
+// A place jumps to itself while its cut is open, and never jumps over an open cut.
+spec fn jumps_are_sound(parents: [Int], best: [Offer?], jumps: [Int]) -> Bool {
+  best.size == parents.size
+    and jumps.size == parents.size
+    and (every place in 0..parents.size { 0 <= jumps[place] <= place })
+    and (every cut in 1..parents.size { (jumps[cut] == cut) == (best[cut] is none) })
+    and every cut in 1..parents.size {
+      every place in 0..parents.size {
+        best[cut] is not none or not crosses(parents, place, jumps[place], cut)
+      }
+    }
+}
+
+fn take_open_cuts(parents: [Int], offer: Offer, edit best: [Offer?], edit jumps: [Int]) {
+  require 0 <= offer.a < parents.size, 0 <= offer.b < parents.size
+  proved require is_rooted(parents) and jumps_are_sound(parents, best, jumps)
+  claim jumps_are_sound(parents, best, jumps)
+  claim every cut in 1..parents.size {
+    best[cut]
+      == if (old best)[cut] is none and crosses(parents, offer.a, offer.b, cut) {
+        some(offer)
+      } else {
+        (old best)[cut]
+      }
+  }
+
+  var a = offer.a, b = offer.b
+  while a != b {
+    invariant 0 <= a < parents.size and 0 <= b < parents.size
+    invariant jumps_are_sound(parents, best, jumps)
+    invariant every cut in 1..parents.size {
+      if best[cut] is none {
+        crosses(parents, a, b, cut) == crosses(parents, offer.a, offer.b, cut)
+      }
+    }
+
+    invariant every cut in 1..parents.size {
+      best[cut] == (old best)[cut]
+        or ((old best)[cut] is none
+          and best[cut] == offer
+          and crosses(parents, offer.a, offer.b, cut))
+    }
+
+    decreases a + b
+
+    // The higher number can't be an ancestor of the lower, so its cut lies between the two.
+    if a < b { swap(edit a, edit b) }
+    if jumps[a] == a {
+      prove crosses(parents, a, b, a)
+      prove every cut in 1..parents.size { cut == a or not crosses(parents, a, parents[a], cut) }
+      best[a] = offer
+      jumps[a] = parents[a]
+    }
+
+    prove jumps_are_sound(parents, best, jumps)
+
+    // Halving the path as it's climbed makes a climb take about log n steps on average.
+    jumps[a] = jumps[jumps[a]]
+    a = jumps[a]
+  }
 }

@@ -14,6 +14,22 @@ pub type Graph {
   pub readonly links: List<Link>,
   links_at: List<List<Int>>,  // For each node, the numbers of the links that touch it.
 }
+  claim every link in @links { 0 <= link.a < @node_count and 0 <= link.b < @node_count }
+  claim @links_at.size == @node_count and lists_links(@links_at, @links, @links.size)
+
+// Whether each node's list has just the links that touch it, among the first `count`.
+spec fn lists_links(links_at: [List<Int>], links: [Link], count: Int) -> Bool {
+  (every node, numbers in links_at {
+    every number in numbers { 0 <= number < links.size and links[number].touches(node) }
+  })
+    and every number, link in links {
+      number >= count
+        or (0 <= link.a < links_at.size
+          and 0 <= link.b < links_at.size
+          and links_at[link.a].has(number)
+          and links_at[link.b].has(number))
+    }
+}
 
 // A route or a spanning tree, as the numbers of its links and the sum of their prices. A route's
 // links are in the order that they're traveled.
@@ -32,10 +48,16 @@ GraphError is Shown {
 
 // Several links may join the same two nodes, and a link may join a node to itself.
 pub fn Graph.new(node_count: Size, take links: List<Link>) -> Graph fails GraphError {
+  claim if succeeds {
+    result.node_count == node_count and result.links == old links
+  }
+
   if links.sum(link => i128(link.price).abs()) > max_total_price { fail :prices_too_large }
 
   var links_at = List.filled(node_count, List<Int>())
   for number, link in links {
+    invariant links_at.size == node_count and lists_links(links_at, links, number)
+
     if not (0 <= link.a < node_count and 0 <= link.b < node_count) { fail :dangling_link(number) }
     links_at[link.a].push(number)
     links_at[link.b].push(number)
@@ -48,6 +70,9 @@ fn Graph.has_link(self, number: Int) -> Bool { 0 <= number < @links.size }
 
 // Returns a flag for each link of the graph, which is set if the plan has it.
 fn Graph.mark_links(self, plan: [Int]) -> List<Bool> {
+  claim result.size == @links.size
+  claim every number in 0..@links.size { result[number] == plan.has(number) }
+
   var is_marked = List.filled(@links.size, false)
   for number in plan { is_marked[number] = true }
   is_marked

@@ -65,18 +65,69 @@ pub fn Graph.assess_tree(self, tree: [Int]) -> Report fails TreeError | NotOptim
 // places[n], and links[p - 1] joins place p to parents[p].
 data RootedTree { places: List<Int>, parents: List<Int>, links: List<Int> }
 
+// Whether each node has a place of its own, and each link joins a place to its parent.
+spec fn RootedTree.spans(self, graph: Graph) -> Bool {
+  @places.size == graph.node_count
+    and @parents.size == graph.node_count
+    and @links.size == max(graph.node_count - 1, 0)
+    and is_rooted(@parents)
+    and (every place in @places { 0 <= place < @parents.size })
+    and (every place in 0..@parents.size { @places.has(place) })
+    and (every a in 0..@places.size {
+      every b in 0..a { @places[a] != @places[b] }
+    })
+    and every at, number in @links {
+      joins(graph.links, @places, number, at + 1, @parents[at + 1])
+    }
+}
+
+// Whether a link's ends are at these two places, either way round.
+spec fn joins(links: [Link], places: [Int], number: Int, first: Int, second: Int) -> Bool {
+  link = links.get(number) else return false
+  a = places.get(link.a) else return false
+  b = places.get(link.b) else return false
+  (a == first and b == second) or (a == second and b == first)
+}
+
+// Whether `nodes` has the node at each place that's been given out.
+spec fn are_inverse(places: [Int], nodes: [Int]) -> Bool {
+  (every place, node in nodes { places.get(node) == place })
+    and every node, place in places { place == unplaced or nodes.get(place) == node }
+}
+
+const unplaced = -1
+
 // Numbers the nodes breadth first, along the marked links. A link that closes a cycle is left out.
 fn Graph.root_tree(self, is_in_tree: [Bool]) -> RootedTree fails TreeError {
+  claim if succeeds { result.spans(self) }
+  claim if succeeds {
+    every number in result.links { is_in_tree.get(number) == true }
+  }
+
   if @node_count == 0 { return RootedTree { places: [], parents: [], links: [] } }
 
-  unplaced = -1
   var places = List.filled(@node_count, unplaced), nodes: List<Int> = [0]
   var parents: List<Int> = [0], links = List<Int>(), parent = 0
   places[0] = 0
   while parent < nodes.size {
-    for number in @links_at[nodes[parent]] {
+    invariant places.size == @node_count and are_inverse(places, nodes)
+    invariant parents.size == nodes.size and links.size == nodes.size - 1 and is_rooted(parents)
+    invariant every at, number in links {
+      is_in_tree.get(number) == true and joins(@links, places, number, at + 1, parents[at + 1])
+    }
+
+    node = nodes[parent]
+    for number in @links_at[node] {
+      invariant places.size == @node_count and are_inverse(places, nodes)
+      invariant parents.size == nodes.size and links.size == nodes.size - 1 and is_rooted(parents)
+      invariant every at, each in links {
+        is_in_tree.get(each) == true and joins(@links, places, each, at + 1, parents[at + 1])
+      }
+
+      invariant parent < nodes.size and nodes[parent] == node
+
       if not is_in_tree[number] { continue }
-      child = @links[number].other_end(nodes[parent])
+      child = @links[number].other_end(node)
       if places[child] != unplaced { continue }
       places[child] = nodes.size
       nodes.push(child)
@@ -88,6 +139,8 @@ fn Graph.root_tree(self, is_in_tree: [Bool]) -> RootedTree fails TreeError {
   }
 
   if places.find(unplaced) is some(node) { fail :leaves_out(node) }
+  proof pigeonhole_in_range(places, place => place, 0, nodes.size)
+  proof pigeonhole_in_range(nodes, node => node, 0, places.size)
   RootedTree { places, parents, links }
 }
 
