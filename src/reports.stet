@@ -27,11 +27,14 @@ fn Finding.new(link: Int, price: Int, lowest: Int?, replacement: Replacement?) -
   }
 }
 
+// Whether the plan would be cheaper without the link, which is never so of a best plan.
+fn Finding.is_saving(self) -> Bool { @fallback is :replaced(found) and found.extra_cost < 0 }
+
 // Lower for a link that would be missed more.
-fn Finding.rank_key(self) -> Int {
+fn Finding.rank_key(self) -> (i128, Int) {
   match @fallback {
-    :indispensable => Int.min_value()
-    :replaced(replacement) => -replacement.extra_cost
+    :indispensable => (i128.min_value(), @link)
+    :replaced(replacement) => (-i128(replacement.extra_cost), @link)
   }
 }
 
@@ -47,8 +50,10 @@ pub type Report {
 type PlanKind = tree | route(Detours)
 
 fn Report.new(take plan: Plan, take findings: List<Finding>, take kind: PlanKind) -> Report {
-  findings.sort_by_int(finding => finding.link)
-  findings.sort_by_int(finding => finding.rank_key())
+  claim result.plan == old plan and is_ranked(result.ranked)
+  claim is_permutation(result.ranked, old findings)
+
+  findings.sort_by(finding => finding.rank_key())
 
   var ranks = Map<Int, Int>()
   for rank, finding in findings { ranks[finding.link] = rank }

@@ -33,6 +33,17 @@ pub fn Graph.cheapest_tree(self) -> Plan? {
 
 // Says what replaces each link of a minimum spanning tree. The links may be in any order.
 pub fn Graph.assess_tree(self, tree: [Int]) -> Report fails TreeError | NotOptimal {
+  claim if succeeds { result.describes(@links, tree) }
+  claim if succeeds {
+    every finding in result.ranked { finding.has_full_range(@links, none) }
+  }
+
+  claim if succeeds {
+    every rival: List<Int> {
+      if @is_spanning_tree(rival) { result.withstands(@links, rival) }
+    }
+  }
+
   if tree.find_where(number => not @has_link(number)) is some(at) {
     fail TreeError.no_such_link(tree[at])
   }
@@ -41,24 +52,45 @@ pub fn Graph.assess_tree(self, tree: [Int]) -> Report fails TreeError | NotOptim
   rooted = @root_tree(is_in_tree)
   if tree.size != rooted.links.size { fail TreeError.too_many_links }
 
-  bridges = cheapest_crossings(rooted.parents, @tree_offers(rooted, is_in_tree))
+  // A tree is a cheapest one exactly when no single swap improves it.
+  findings = @tree_findings(rooted, is_in_tree)
+  if findings.any(finding => finding.is_saving()) {
+    fail NotOptimal { cheaper: @cheapest_tree() else panic("a graph with a tree is connected") }
+  }
+
+  plan = Plan { links: tree, cost: tree.sum(number => @links[number].price) }
+  spec unranked = findings
+  report = Report.new(plan, findings, :tree)
+  proof tree_report_is_right(self, tree, rooted, is_in_tree, unranked, report)
+  report
+}
+
+// Returns a finding for each of the tree's links, in the same order.
+fn Graph.tree_findings(self, rooted: RootedTree, is_in_tree: [Bool]) -> List<Finding> {
+  proved require rooted.spans(self) and is_in_tree.size == @links.size
+  claim are_tree_findings(@links, rooted, is_in_tree, result)
+
+  offers = @tree_offers(rooted, is_in_tree)
+  bridges = cheapest_crossings(rooted.parents, offers)
   var findings = List<Finding>()
   for at, link in rooted.links {
+    invariant findings.size == at
+    invariant every done, finding in findings {
+      is_tree_finding(@links, rooted, is_in_tree, done, finding)
+    }
+
     price = @links[link].price
     replacement = bridges[at + 1].map(offer => Replacement {
       bridge: offer.link,
       extra_cost: offer.cost - price,
     })
 
-    // A tree is a cheapest one exactly when no single swap improves it.
-    if replacement is some(found) and found.extra_cost < 0 {
-      fail NotOptimal { cheaper: @cheapest_tree() else panic("a graph with a tree is connected") }
-    }
-
-    findings.push(Finding.new(link, price, none, replacement))
+    finding = Finding.new(link, price, none, replacement)
+    prove is_tree_finding(@links, rooted, is_in_tree, at, finding)
+    findings.push(finding)
   }
 
-  Report.new(Plan { links: tree, cost: tree.sum(number => @links[number].price) }, findings, :tree)
+  findings
 }
 
 // A spanning tree that hangs from node 0, in the form that cuts.stet works on. Node n is at
@@ -146,6 +178,14 @@ fn Graph.root_tree(self, is_in_tree: [Bool]) -> RootedTree fails TreeError {
 
 // Each link outside the tree offers to stand in, at its own price.
 fn Graph.tree_offers(self, rooted: RootedTree, is_in_tree: [Bool]) -> List<Offer> {
+  claim every offer in result {
+    is_in_tree.get(offer.link) == false and is_tree_offer(@links, rooted.places, offer)
+  }
+
+  claim every number in 0..@links.size {
+    is_in_tree.get(number) == true or any offer in result { offer.link == number }
+  }
+
   var offers = List<Offer>()
   for number, link in @links {
     if is_in_tree[number] { continue }

@@ -1,0 +1,79 @@
+// The terms that the package's claims are written in. None of this is compiled.
+part of detour
+
+pub spec fn price_of(links: [Link], number: Int) -> Int { links.get(number)?.price else 0 }
+
+pub spec fn cost_of(links: [Link], plan: [Int]) -> Int {
+  plan.sum(number => price_of(links, number))
+}
+
+// A spanning tree has one link fewer than there are nodes, and however the nodes are split into two
+// sides, one of its links joins them.
+pub spec fn Graph.is_spanning_tree(self, plan: [Int]) -> Bool {
+  plan.size == max(@node_count - 1, 0)
+    and (every number in plan { 0 <= number < @links.size })
+    and every sides: List<Bool> {
+      if sides.size == @node_count and sides.has(true) and sides.has(false) {
+        any number in plan { sides[@links[number].a] != sides[@links[number].b] }
+      }
+    }
+}
+
+// What a plan would cost if one link had another price.
+pub spec fn cost_at(links: [Link], plan: [Int], link: Int, price: Int) -> Int {
+  plan.sum(number => if number == link { price } else { price_of(links, number) })
+}
+
+// Whether a rival plan fails to show that a finding is too gloomy or its range too wide.
+pub spec fn Finding.withstands(self, links: [Link], plan: [Int], rival: [Int]) -> Bool {
+  @bounds(links, plan, rival) and every price: Int {
+    if @prices.has(price) and rival.count_of(@link) <= 1 {
+      cost_at(links, rival, @link, price) >= cost_at(links, plan, @link, price)
+    }
+  }
+}
+
+// If the rival does without the link, then the link isn't marked indispensable, and the rival costs
+// at least what its replacement does.
+pub spec fn Finding.bounds(self, links: [Link], plan: [Int], rival: [Int]) -> Bool {
+  rival.has(@link)
+    or (@fallback is :replaced(found)
+      and cost_of(links, rival) >= cost_of(links, plan) + found.extra_cost)
+}
+
+// Whether the range starts at `lowest`, and ends where the replacement would cost as much as the
+// plan.
+pub spec fn Finding.has_full_range(self, links: [Link], lowest: Int?) -> Bool {
+  @prices.lowest == lowest and match @fallback {
+    :indispensable => @prices.highest is none
+    :replaced(found) =>
+      @prices.highest is some(highest) and highest == price_of(links, @link) + found.extra_cost
+  }
+}
+
+pub spec fn Finding.is_missed_more(self, other: Finding) -> Bool {
+  other.fallback is :replaced(theirs) and match @fallback {
+    :indispensable => true
+    :replaced(ours) => ours.extra_cost > theirs.extra_cost
+  }
+}
+
+// Whether the report has this plan and its cost, and ranks each of its links once.
+pub spec fn Report.describes(self, links: [Link], plan: [Int]) -> Bool {
+  @plan.links == plan
+    and @plan.cost == cost_of(links, plan)
+    and is_permutation(@ranked.map(finding => finding.link), plan)
+    and is_ranked(@ranked)
+}
+
+pub spec fn is_ranked(findings: [Finding]) -> Bool {
+  every later in 0..findings.size {
+    every earlier in 0..later { not findings[later].is_missed_more(findings[earlier]) }
+  }
+}
+
+// Whether a rival plan is no cheaper than the report's, and every finding withstands it.
+pub spec fn Report.withstands(self, links: [Link], rival: [Int]) -> Bool {
+  cost_of(links, rival) >= @plan.cost
+    and every finding in @ranked { finding.withstands(links, @plan.links, rival) }
+}
