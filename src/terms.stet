@@ -77,3 +77,18 @@ pub spec fn Report.withstands(self, links: [Link], rival: [Int]) -> Bool {
   cost_of(links, rival) >= @plan.cost
     and every finding in @ranked { finding.withstands(links, @plan.links, rival) }
 }
+
+// A tree with the bridge in place of the link that failed.
+pub spec fn mended(tree: [Int], link: Int, bridge: Int) -> [Int] {
+  tree.map(number => if number == link { bridge } else { number })
+}
+
+// Whether the finding's bridge, if it has one, makes a spanning tree without the link, at exactly
+// the extra cost.
+pub spec fn Finding.mends(self, graph: Graph, tree: [Int]) -> Bool {
+  :replaced(found) = @fallback else return true
+  instead = mended(tree, @link, found.bridge)
+  graph.is_spanning_tree(instead)
+    and not instead.has(@link)
+    and cost_of(graph.links, instead) == cost_of(graph.links, tree) + found.extra_cost
+}

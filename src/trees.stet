@@ -33,7 +33,17 @@ pub fn Graph.cheapest_tree(self) -> Plan? {
 
 // Says what replaces each link of a minimum spanning tree. The links may be in any order.
 pub fn Graph.assess_tree(self, tree: [Int]) -> Report fails TreeError | NotOptimal {
-  claim if succeeds { result.describes(@links, tree) }
+  claim if succeeds { @is_spanning_tree(tree) and result.describes(@links, tree) }
+  claim if succeeds {
+    every finding in result.ranked { finding.mends(self, tree) }
+  }
+
+  claim if fails NotOptimal(_) {
+    any rival: List<Int> {
+      @is_spanning_tree(rival) and cost_of(@links, rival) < cost_of(@links, tree)
+    }
+  }
+
   claim if succeeds {
     every finding in result.ranked { finding.has_full_range(@links, none) }
   }
@@ -52,8 +62,10 @@ pub fn Graph.assess_tree(self, tree: [Int]) -> Report fails TreeError | NotOptim
   rooted = @root_tree(is_in_tree)
   if tree.size != rooted.links.size { fail TreeError.too_many_links }
 
-  // A tree is a cheapest one exactly when no single swap improves it.
   findings = @tree_findings(rooted, is_in_tree)
+  proof bridges_mend(self, tree, rooted, is_in_tree, findings)
+
+  // A tree is a cheapest one exactly when no single swap improves it.
   if findings.any(finding => finding.is_saving()) {
     fail NotOptimal { cheaper: @cheapest_tree() else panic("a graph with a tree is connected") }
   }

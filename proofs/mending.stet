@@ -1,0 +1,103 @@
+// Why an accepted tree spans the graph, and still does with a bridge in place of its link.
+part of detour
+
+proof fn bridges_mend(
+  graph: Graph,
+  tree: [Int],
+  rooted: RootedTree,
+  is_in_tree: [Bool],
+  findings: [Finding],
+) {
+  require rooted.spans(graph), is_in_tree.size == graph.links.size, tree.size == rooted.links.size
+  require every number in 0..is_in_tree.size { is_in_tree[number] == tree.has(number) }
+  require every number in rooted.links { is_in_tree.get(number) == true }
+  require are_tree_findings(graph.links, rooted, is_in_tree, findings)
+  claim graph.is_spanning_tree(tree)
+  claim every finding in findings { finding.mends(graph, tree) }
+
+  prove rooted.links.all_distinct(number => number)
+
+  distinct_subset_is_permutation(rooted.links, tree)
+  prove every number in tree { rooted.links.has(number) }
+  rejoined_tree_spans(graph, rooted, tree, 0, 0)
+  prove every at, finding in findings { finding.mends(graph, tree) } by {
+    prove is_tree_finding(graph.links, rooted, is_in_tree, at, finding)
+    if finding.fallback is :replaced(found) {
+      instead = mended(tree, finding.link, found.bridge)
+      prove every other, number in rooted.links { other == at or instead.has(number) } by {
+        if tree.find(number) is some(index) { prove other == at or instead[index] == number }
+      }
+
+      if tree.find(finding.link) is some(index) { prove instead[index] == found.bridge }
+      rejoined_tree_spans(graph, rooted, instead, at + 1, found.bridge)
+      permutation_count_of(rooted.links, tree, finding.link)
+      distinct_count(rooted.links, at)
+      mending_cost(graph.links, tree, finding.link, found.bridge)
+    }
+  }
+}
+
+proof fn mending_cost(links: [Link], tree: [Int], link: Int, bridge: Int) {
+  claim cost_of(links, mended(tree, link, bridge))
+    == cost_at(links, tree, link, price_of(links, bridge))
+  claim if tree.count_of(link) == 1 {
+    cost_of(links, mended(tree, link, bridge))
+      == cost_of(links, tree) + price_of(links, bridge) - price_of(links, link)
+  }
+
+  repricing(links, tree, link, price_of(links, bridge))
+}
+
+// A plan spans the graph if it has all the tree's links but a cut's, and a bridge across that cut.
+// Cut 0 stands for no cut.
+proof fn rejoined_tree_spans(graph: Graph, rooted: RootedTree, plan: [Int], cut: Int, bridge: Int) {
+  require rooted.spans(graph), 0 <= cut <= rooted.links.size, plan.size == rooted.links.size
+  require every number in plan { 0 <= number < graph.links.size }
+  require every at, number in rooted.links { at + 1 == cut or plan.has(number) }
+  require cut == 0
+    or (plan.has(bridge) and link_crosses(graph.links, rooted.places, rooted.parents, bridge, cut))
+  claim graph.is_spanning_tree(plan)
+
+  links = graph.links
+  prove every sides: List<Bool> {
+    if sides.size == graph.node_count
+        and every number in plan { sides[links[number].a] == sides[links[number].b] } {
+      every node in 0..sides.size { sides[node] == side_at(rooted, sides, 0) }
+    }
+  } by {
+    prove every node in 0..sides.size {
+      sides[node] == side_at(rooted, sides, top_of(rooted.parents, rooted.places[node], cut))
+    } by {
+      sides_follow_tree(graph, rooted, sides, cut, node)
+    }
+
+    if cut != 0 { prove sides[links[bridge].a] == sides[links[bridge].b] }
+  }
+}
+
+spec fn side_at(rooted: RootedTree, sides: [Bool], place: Int) -> Bool {
+  sides.get(rooted.places.find(place) else 0) else false
+}
+
+// The highest place in the same piece, once the tree has been cut.
+spec fn top_of(parents: [Int], place: Int, cut: Int) -> Int {
+  if is_below(parents, place, cut) { cut } else { 0 }
+}
+
+proof fn sides_follow_tree(graph: Graph, rooted: RootedTree, sides: [Bool], cut: Int, node: Int) {
+  require rooted.spans(graph), sides.size == graph.node_count, 0 <= node < sides.size, cut >= 0
+  require every at, number in rooted.links {
+    at + 1 == cut or sides[graph.links[number].a] == sides[graph.links[number].b]
+  }
+
+  claim sides[node] == side_at(rooted, sides, top_of(rooted.parents, rooted.places[node], cut))
+  decreases rooted.places[node]
+
+  place = rooted.places[node]
+  prove rooted.places.find(place) == node
+  if place != 0 and place != cut {
+    link = graph.links[rooted.links[place - 1]]
+    prove link.touches(node)
+    sides_follow_tree(graph, rooted, sides, cut, link.other_end(node))
+  }
+}
