@@ -71,12 +71,14 @@ pub fn Report.finding(self, link: Int) -> Finding? { @ranked[try @ranks.get(link
 pub fn Report.without(self, link: Int) -> Plan? {
   finding = @finding(link) else return @plan
   :replaced(replacement) = finding.fallback else return none
-  links = match @kind {
-    :tree => @plan.links.map(number => if number == link { replacement.bridge } else { number })
-    :route(detours) => detours.across(replacement.bridge)
+  (bridge, cost) = (replacement.bridge, @plan.cost + replacement.extra_cost)
+  match @kind {
+    :tree => Plan {
+      links: @plan.links.map(number => if number == link { bridge } else { number }),
+      cost,
+    }
+    :route(detours) => detours.around(link, bridge, cost)
   }
-
-  Plan { links, cost: @plan.cost + replacement.extra_cost }
 }
 
 // The refusal of a plan that isn't the best. `cheaper` is a best one, so it would be accepted.

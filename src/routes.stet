@@ -25,10 +25,28 @@ RouteError is Shown {
 
 // Returns a cheapest route, or none if the two nodes aren't connected.
 pub fn Graph.shortest_route(self, from: Int, to: Int) -> Plan? fails RouteError {
+  claim if succeeds and result is some(best) {
+    is_route(@links, from, to, best.links) and best.cost == cost_of(@links, best.links)
+  }
+
+  claim if succeeds {
+    every rival: List<Int> {
+      if is_route(@links, from, to, rival) {
+        result is some(best) and best.cost <= cost_of(@links, rival)
+      }
+    }
+  }
+
   @check_trip(from, to)
   ways = @search(to, @mark_links([]))
+  prove every rival: List<Int> {
+    if is_route(@links, from, to, rival) { is_within(ways.arrivals, from, cost_of(@links, rival)) }
+  } by {
+    way_back_is_cheapest(@links, ways, to, from, to, rival, 0)
+  }
+
   arrival = try ways.arrivals[from]
-  Plan { links: ways.links_back(@links, from), cost: arrival.length.cost }
+  checked_route(@links, from, to, ways.links_back(@links, from), arrival.length.cost)
 }
 
 // Says what replaces each link of a shortest route, given in order from `from` to `to`.
@@ -38,14 +56,15 @@ pub fn Graph.shortest_route(self, from: Int, to: Int) -> Plan? fails RouteError 
 pub fn Graph.assess_route(self, from: Int, to: Int, route: [Int]) -> Report
     fails RouteError | NotOptimal {
   @check_trip(from, to)
-  stops = @follow(from, to, route)
+  stops = follow(@links, from, to, route)
   is_on_route = @mark_links(route)
   outward = @search(from, is_on_route)
   cost = outward.length_to(to).cost
 
   // A route that repeats its links can cost more than an Int holds.
   if cost < route.sum(number => i128(@links[number].price)) {
-    fail NotOptimal { cheaper: Plan { links: outward.links_back(@links, to).reversed(), cost } }
+    best = outward.links_back(@links, to).reversed()
+    fail NotOptimal { cheaper: checked_route(@links, from, to, best, cost) }
   }
 
   // A loop that has got this far is free. It's refused since its links have no gap to bridge.
@@ -67,11 +86,8 @@ pub fn Graph.assess_route(self, from: Int, to: Int, route: [Int]) -> Report
     findings.push(Finding.new(link, @links[link].price, 0, replacement))
   }
 
-  Report.new(Plan { links: route, cost }, findings, :route(Detours {
-    links: @links,
-    outward,
-    homeward,
-  }))
+  detours = Detours { links: @links, from, to, outward, homeward }
+  Report.new(Plan { links: route, cost }, findings, :route(detours))
 }
 
 fn Graph.check_trip(self, from: Int, to: Int) fails RouteError {
@@ -83,17 +99,34 @@ fn Graph.check_trip(self, from: Int, to: Int) fails RouteError {
 }
 
 // Returns the nodes that a route passes, including both its ends.
-fn Graph.follow(self, from: Int, to: Int, route: [Int]) -> List<Int> fails RouteError {
+fn follow(links: [Link], from: Int, to: Int, route: [Int]) -> List<Int> fails RouteError {
+  claim if succeeds {
+    is_route(links, from, to, route) and are_stops(links, from, to, route, result)
+  }
+
   var stops: List<Int> = [from], node = from
   for at, number in route {
-    if not @has_link(number) { fail :no_such_link(number) }
-    if not @links[number].touches(node) { fail :breaks_at(at) }
-    node = @links[number].other_end(node)
+    invariant is_route(links, from, node, route[..at])
+      and are_stops(links, from, node, route[..at], stops)
+
+    link = links.get(number) else fail :no_such_link(number)
+    if not link.touches(node) { fail :breaks_at(at) }
+    node = link.other_end(node)
     stops.push(node)
   }
 
   if node != to { fail :ends_at(node) }
   stops
+}
+
+// Every route that the package hands out is walked first, which costs no more than building it.
+fn checked_route(links: [Link], from: Int, to: Int, take route: List<Int>, cost: Int) -> Plan {
+  claim result.links == old route and result.cost == cost
+  claim is_route(links, from, to, result.links) and cost == cost_of(links, result.links)
+
+  _ = follow(links, from, to, route) catch e { panic("a search gave a broken route: {e}") }
+  if route.sum(number => links[number].price) != cost { panic("a search gave a wrong cost") }
+  Plan { links: route, cost }
 }
 
 // A node's place is the stop where the best way to it leaves the route. A link between two places
@@ -125,9 +158,15 @@ fn Ways.in_route_order(self, link: Link) -> (Int, Int) {
 }
 
 // What a report keeps, so that it can spell out a detour when it's asked for one.
-data Detours { links: List<Link>, outward: Ways, homeward: Ways }
+data Detours { links: List<Link>, from: Int, to: Int, outward: Ways, homeward: Ways }
 
-fn Detours.across(self, bridge: Int) -> List<Int> {
+fn Detours.around(self, failed: Int, bridge: Int, cost: Int) -> Plan {
+  claim is_route(@links, @from, @to, result.links) and not result.links.has(failed)
+  claim result.cost == cost and cost == cost_of(@links, result.links)
+
   (near, far) = @outward.in_route_order(@links[bridge])
-  @outward.links_back(@links, near).reversed() + [bridge] + @homeward.links_back(@links, far)
+  way_in = @outward.links_back(@links, near).reversed()
+  detour = way_in + [bridge] + @homeward.links_back(@links, far)
+  if detour.has(failed) { panic("a detour uses the link that failed") }
+  checked_route(@links, @from, @to, detour, cost)
 }

@@ -7,6 +7,14 @@ pub spec fn cost_of(links: [Link], plan: [Int]) -> Int {
   plan.sum(number => price_of(links, number))
 }
 
+// Whether these links lead from one node to the other, in order. They may pass a node twice.
+pub spec fn is_route(links: [Link], from: Int, to: Int, plan: [Int]) -> Bool {
+  last = plan.last() else return from == to
+  link = links.get(last) else return false
+  before = plan[..plan.size - 1]
+  link.touches(to) and is_route(links, from, link.other_end(to), before)
+}
+
 // A spanning tree has one link fewer than there are nodes, and however the nodes are split into two
 // sides, one of its links joins them.
 pub spec fn Graph.is_spanning_tree(self, plan: [Int]) -> Bool {
