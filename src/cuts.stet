@@ -38,6 +38,7 @@ pub spec fn is_matched(parents: [Int], best: [Offer?], offer: Offer, cut: Int) -
 // Each offer, cheapest first, takes the open cuts on the tree's path between its ends. It jumps
 // over those that are taken, so no cut is taken twice.
 pub fn cheapest_crossings(parents: [Int], take offers: List<Offer>) -> List<Offer?> {
+  require every offer in offers { 0 <= offer.a < parents.size and 0 <= offer.b < parents.size }
   proved require is_rooted(parents)
   claim result.size == parents.size
   claim every cut in 1..parents.size {
@@ -91,7 +92,7 @@ spec fn jumps_are_sound(parents: [Int], best: [Offer?], jumps: [Int]) -> Bool {
 }
 
 fn take_open_cuts(parents: [Int], offer: Offer, edit best: [Offer?], edit jumps: [Int]) {
-  require 0 <= offer.a < parents.size, 0 <= offer.b < parents.size
+  proved require 0 <= offer.a < parents.size and 0 <= offer.b < parents.size
   proved require is_rooted(parents) and jumps_are_sound(parents, best, jumps)
   claim jumps_are_sound(parents, best, jumps)
   claim every cut in 1..parents.size {

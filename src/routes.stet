@@ -55,6 +55,26 @@ pub fn Graph.shortest_route(self, from: Int, to: Int) -> Plan? fails RouteError 
 // crosses one bridge, and takes a best way to the end, so one search from each end prices them all.
 pub fn Graph.assess_route(self, from: Int, to: Int, route: [Int]) -> Report
     fails RouteError | NotOptimal {
+  claim if succeeds {
+    is_route(@links, from, to, route) and result.describes(@links, route)
+  }
+
+  claim if succeeds {
+    every finding in result.ranked { finding.has_full_range(@links, 0) }
+  }
+
+  claim if succeeds {
+    every rival: List<Int> {
+      if is_route(@links, from, to, rival) { result.withstands(@links, rival) }
+    }
+  }
+
+  claim if fails NotOptimal(refusal) {
+    is_route(@links, from, to, refusal.cheaper.links)
+      and refusal.cheaper.cost == cost_of(@links, refusal.cheaper.links)
+      and refusal.cheaper.cost < cost_of(@links, route)
+  }
+
   @check_trip(from, to)
   stops = follow(@links, from, to, route)
   is_on_route = @mark_links(route)
@@ -73,21 +93,17 @@ pub fn Graph.assess_route(self, from: Int, to: Int, route: [Int]) -> Report
     if not seen.add(stop) { fail RouteError.revisits(stop) }
   }
 
-  homeward = @search(to, is_on_route)
-  parents = List.filled_by(stops.size, place => max(place - 1, 0))
-  bridges = cheapest_crossings(parents, @route_offers(outward, homeward, is_on_route))
-  var findings = List<Finding>()
-  for at, link in route {
-    replacement = bridges[at + 1].map(offer => Replacement {
-      bridge: offer.link,
-      extra_cost: offer.cost - cost,
-    })
-
-    findings.push(Finding.new(link, @links[link].price, 0, replacement))
+  if not every place, stop in stops { outward.length_to(stop).on_route == place } {
+    panic("the search left a route that's strictly the shortest")
   }
 
-  detours = Detours { links: @links, from, to, outward, homeward }
-  Report.new(Plan { links: route, cost }, findings, :route(detours))
+  detours = Detours { links: @links, from, to, outward, homeward: @search(to, is_on_route) }
+  findings = detours.findings(route, is_on_route, cost)
+  spec searched = detours
+  spec unranked = findings
+  report = Report.new(Plan { links: route, cost }, findings, :route(detours))
+  proof route_report_is_right(searched, route, stops, is_on_route, unranked, report)
+  report
 }
 
 fn Graph.check_trip(self, from: Int, to: Int) fails RouteError {
@@ -129,25 +145,6 @@ fn checked_route(links: [Link], from: Int, to: Int, take route: List<Int>, cost:
   Plan { links: route, cost }
 }
 
-// A node's place is the stop where the best way to it leaves the route. A link between two places
-// offers a detour round the part of the route that lies between them.
-fn Graph.route_offers(self, outward: Ways, homeward: Ways, is_on_route: [Bool]) -> List<Offer> {
-  var offers = List<Offer>()
-  for number, link in @links {
-    if is_on_route[number] or outward.arrivals[link.a] is none { continue }
-    (near, far) = outward.in_route_order(link)
-    way_in = outward.length_to(near)
-    (a, b) = (way_in.on_route, outward.length_to(far).on_route)
-    if a == b { continue }
-
-    way_out = homeward.length_to(far)
-    cost = way_in.cost + link.price + way_out.cost
-    offers.push(Offer { link: number, a, b, cost, tie_break: way_in.off_route + way_out.off_route })
-  }
-
-  offers
-}
-
 // A link's ends, beginning with the one whose way leaves the route sooner.
 fn Ways.in_route_order(self, link: Link) -> (Int, Int) {
   if @length_to(link.a).on_route <= @length_to(link.b).on_route {
@@ -157,8 +154,71 @@ fn Ways.in_route_order(self, link: Link) -> (Int, Int) {
   }
 }
 
-// What a report keeps, so that it can spell out a detour when it's asked for one.
+// The searches from both ends of a route. A report keeps them, so that it can spell out a detour
+// when it's asked for one.
 data Detours { links: List<Link>, from: Int, to: Int, outward: Ways, homeward: Ways }
+
+// Returns a finding for each of the route's links, in the same order.
+fn Detours.findings(self, route: [Int], is_on_route: [Bool], cost: Int) -> List<Finding> {
+  claim @are_findings(route, is_on_route, cost, result)
+
+  parents = List.filled_by(route.size + 1, place => max(place - 1, 0))
+  offers = @offers(is_on_route)
+  spec offered = offers
+  bridges = cheapest_crossings(parents, offers)
+  var findings = List<Finding>()
+  for at, link in route {
+    invariant @are_findings(route[..at], is_on_route, cost, findings)
+
+    replacement = bridges[at + 1].map(offer => Replacement {
+      bridge: offer.link,
+      extra_cost: offer.cost - cost,
+    })
+
+    finding = Finding.new(link, @links[link].price, 0, replacement)
+    prove every offer in offered {
+      if offer.a <= at < offer.b {
+        finding.fallback is :replaced(found) and cost + found.extra_cost <= offer.cost
+      }
+    } by {
+      below_on_route(parents, offer.a, at + 1)
+      below_on_route(parents, offer.b, at + 1)
+      prove is_matched(parents, bridges, offer, at + 1)
+    }
+
+    prove @is_finding(is_on_route, cost, at, finding)
+    findings.push(finding)
+  }
+
+  findings
+}
+
+// A node's place is the stop where the best way to it leaves the route. A link between two places
+// offers a detour round the part of the route that lies between them.
+fn Detours.offers(self, is_on_route: [Bool]) -> List<Offer> {
+  claim every number, link in @links {
+    is_on_route.get(number) == true or @is_offered(result, link)
+  }
+
+  var offers = List<Offer>()
+  for number, link in @links {
+    invariant every done in 0..number {
+      is_on_route.get(done) == true or @is_offered(offers, @links[done])
+    }
+
+    if is_on_route[number] or @outward.arrivals[link.a] is none { continue }
+    (near, far) = @outward.in_route_order(link)
+    way_in = @outward.length_to(near)
+    (a, b) = (way_in.on_route, @outward.length_to(far).on_route)
+    if a == b { continue }
+
+    way_out = @homeward.length_to(far)
+    cost = way_in.cost + link.price + way_out.cost
+    offers.push(Offer { link: number, a, b, cost, tie_break: way_in.off_route + way_out.off_route })
+  }
+
+  offers
+}
 
 fn Detours.around(self, failed: Int, bridge: Int, cost: Int) -> Plan {
   claim is_route(@links, @from, @to, result.links) and not result.links.has(failed)
