@@ -11,6 +11,9 @@ pub type Fallback = indispensable | replaced(Replacement)
 pub data PriceRange { lowest: Int?, highest: Int? }
 
 pub fn PriceRange.has(self, price: Int) -> Bool {
+  claim result
+    == not ((@lowest is some(low) and price < low) or (@highest is some(high) and price > high))
+
   (@lowest else price) <= price <= (@highest else price)
 }
 

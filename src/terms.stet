@@ -11,8 +11,8 @@ pub spec fn cost_of(links: [Link], plan: [Int]) -> Int {
 pub spec fn is_route(links: [Link], from: Int, to: Int, plan: [Int]) -> Bool {
   last = plan.last() else return from == to
   link = links.get(last) else return false
-  before = plan[..plan.size - 1]
-  link.touches(to) and is_route(links, from, link.other_end(to), before)
+  previous = if link.a == to { link.b } else if link.b == to { link.a } else { return false }
+  is_route(links, from, previous, plan[..plan.size - 1])
 }
 
 // A spanning tree has one link fewer than there are nodes, and however the nodes are split into two
