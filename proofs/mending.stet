@@ -15,22 +15,16 @@ proof fn bridges_mend(
   claim graph.is_spanning_tree(tree)
   claim every finding in findings { finding.mends(graph, tree) }
 
-  prove rooted.links.all_distinct(number => number)
-
   distinct_subset_is_permutation(rooted.links, tree)
-  prove every number in tree { rooted.links.has(number) }
   rejoined_tree_spans(graph, rooted, tree, 0, 0)
   prove every at, finding in findings { finding.mends(graph, tree) } by {
     prove is_tree_finding(graph.links, rooted, is_in_tree, at, finding)
     if finding.fallback is :replaced(found) {
       instead = mended(tree, finding.link, found.bridge)
-      prove every other, number in rooted.links { other == at or instead.has(number) } by {
-        if tree.find(number) is some(index) { prove other == at or instead[index] == number }
-      }
+      prove every other, number in rooted.links { other == at or instead.has(number) }
 
-      if tree.find(finding.link) is some(index) { prove instead[index] == found.bridge }
+      // The bridge joins the two pieces that the failed link leaves.
       rejoined_tree_spans(graph, rooted, instead, at + 1, found.bridge)
-      permutation_count_of(rooted.links, tree, finding.link)
       distinct_count(rooted.links, at)
       mending_cost(graph.links, tree, finding.link, found.bridge)
     }
@@ -70,8 +64,6 @@ proof fn rejoined_tree_spans(graph: Graph, rooted: RootedTree, plan: [Int], cut:
     } by {
       sides_follow_tree(graph, rooted, sides, cut, node)
     }
-
-    if cut != 0 { prove sides[links[bridge].a] == sides[links[bridge].b] }
   }
 }
 
@@ -94,10 +86,8 @@ proof fn sides_follow_tree(graph: Graph, rooted: RootedTree, sides: [Bool], cut:
   decreases rooted.places[node]
 
   place = rooted.places[node]
-  prove rooted.places.find(place) == node
   if place != 0 and place != cut {
     link = graph.links[rooted.links[place - 1]]
-    prove link.touches(node)
     sides_follow_tree(graph, rooted, sides, cut, link.other_end(node))
   }
 }

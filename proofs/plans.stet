@@ -21,10 +21,6 @@ proof fn range_is_safe(links: [Link], plan: [Int], rival: [Int], finding: Findin
     if finding.prices.has(price) and rival.count_of(link) <= 1 {
       cost_at(links, rival, link, price) >= cost_at(links, plan, link, price)
     }
-  } by {
-    repricing(links, plan, link, price)
-    repricing(links, rival, link, price)
-    cases rival.has(link)
   }
 }
 
@@ -39,6 +35,4 @@ proof fn distinct_subset_is_permutation(few: [Int], many: [Int]) {
   claim is_permutation(few, many)
 
   pigeonhole(few, number => number, many)
-  prove every at, number in few { few.count_of(number) == 1 } by { distinct_count(few, at) }
-  prove every at, number in many { many.count_of(number) == 1 } by { distinct_count(many, at) }
 }

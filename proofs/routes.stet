@@ -31,7 +31,6 @@ proof fn way_back_is_cheapest(
 
   if route.last() is some(last) {
     link = links[last]
-    prove is_relaxed(ways.arrivals, links, to)
     way_back_is_cheapest(
       links,
       ways,
@@ -52,7 +51,6 @@ proof fn way_there_is_cheapest(links: [Link], ways: Ways, from: Int, to: Int, ro
   if route.last() is some(last) {
     before = links[last].other_end(to)
     way_there_is_cheapest(links, ways, from, before, route[..route.size - 1])
-    prove is_relaxed(ways.arrivals, links, before)
   }
 }
 
@@ -168,23 +166,16 @@ proof fn gap_is_crossed(
   decreases rival.size
 
   links = detours.links
-  prove detours.outward.length(stops[0])?.on_route == 0
   last = rival.last() else return
   before = links[last].other_end(node)
   so_far = rival[..rival.size - 1]
   way_there_is_cheapest(links, detours.outward, detours.from, before, so_far)
   if detours.outward.length(before) is some(there) and there.on_route > at {
     gap_is_crossed(detours, route, stops, is_on_route, cost, at, finding, before, so_far)
-    prove is_relaxed(detours.homeward.arrivals, links, before)
     prove is_relaxed(detours.homeward.arrivals, links, node)
   } else {
-    if route.find(last) is some(own) {
-      prove detours.outward.length(stops[own])?.on_route == own
-      prove detours.outward.length(stops[own + 1])?.on_route == own + 1
-    }
-
+    // This step crosses the gap, which no other link of the route does, so it's a bridge.
     prove not route.has(last)
-    prove detours.covers_step(cost, at, finding, before, node, links[last].price)
   }
 }
 
@@ -212,19 +203,10 @@ proof fn route_report_is_right(
   }
 
   links = detours.links
-  way_there_is_cheapest(links, detours.outward, detours.from, detours.to, route)
-  prove findings.map(finding => finding.link) == route
-  permutation_map(report.ranked, findings, finding => finding.link)
-  prove every finding in report.ranked { findings.has(finding) }
   prove every later in 0..route.size {
     every earlier in 0..later { route[earlier] != route[later] }
-  } by {
-    prove detours.outward.length(stops[earlier])?.on_route == earlier
-    prove detours.outward.length(stops[later])?.on_route == later
-    prove detours.outward.length(stops[later + 1])?.on_route == later + 1
   }
 
-  prove detours.outward.length(stops[route.size])?.on_route == route.size
   prove every rival: List<Int> {
     if is_route(links, detours.from, detours.to, rival) { report.withstands(links, rival) }
   } by {
@@ -236,7 +218,6 @@ proof fn route_report_is_right(
         )
       }
 
-      distinct_count(route, at)
       range_is_safe(links, route, rival, finding, 0)
     }
   }

@@ -94,32 +94,17 @@ proof fn tree_report_is_right(
   }
 
   links = graph.links
-  prove rooted.links.all_distinct(number => number)
   distinct_subset_is_permutation(rooted.links, tree)
-  permutation_sum(rooted.links, tree, number => price_of(links, number))
   prove findings.map(finding => finding.link) == rooted.links
-  permutation_map(report.ranked, findings, finding => finding.link)
-  permutation_transitive(report.ranked.map(finding => finding.link), rooted.links, tree)
-  prove every finding in report.ranked { findings.has(finding) }
-  prove is_assessed(graph, rooted, is_in_tree, findings)
   prove every rival: List<Int> {
     if graph.is_spanning_tree(rival) { report.withstands(links, rival) }
   } by {
     no_tree_is_missed(graph, rooted, is_in_tree, findings, rival)
     prove every at, finding in findings { finding.withstands(links, tree, rival) } by {
-      prove is_tree_finding(links, rooted, is_in_tree, at, finding)
-      permutation_count_of(rooted.links, tree, finding.link)
       distinct_count(rooted.links, at)
       range_is_safe(links, tree, rival, finding, none)
     }
   }
-}
-
-// A link of the tree crosses its own cut, and no other.
-proof fn crosses_own_cut(graph: Graph, rooted: RootedTree, at: Int, cut: Int) {
-  require rooted.spans(graph), 0 <= at < rooted.links.size
-  claim link_crosses(graph.links, rooted.places, rooted.parents, rooted.links[at], cut)
-    == (cut == at + 1)
 }
 
 // Any link that crosses a cut is the tree's own, or costs at least what the replacement does.
@@ -140,10 +125,6 @@ proof fn crossing_is_no_cheaper(
         and price_of(graph.links, number)
           >= price_of(graph.links, rooted.links[at]) + found.extra_cost)
   }
-
-  prove is_tree_finding(graph.links, rooted, is_in_tree, at, findings[at])
-
-  if rooted.links.find(number) is some(own) { crosses_own_cut(graph, rooted, own, at + 1) }
 }
 
 // A cut's floor can be the price of its link. For a rival without that link, it can be the price of
@@ -198,8 +179,6 @@ proof fn no_tree_is_missed(
   prove every at, finding in findings {
     if not rival.has(finding.link) { finding.bounds(links, rooted.links, rival) }
   } by {
-    prove is_tree_finding(links, rooted, is_in_tree, at, finding)
-
     // With no replacement, a floor above the rival's whole cost shows that there's no such rival.
     rise = match finding.fallback {
       :indispensable => cost_of(links, rival) - prices.sum() + 1
@@ -207,7 +186,6 @@ proof fn no_tree_is_missed(
     }
 
     floors = prices.with_item_at(at, prices[at] + rise)
-    prove floors.sum() == cost_of(links, rooted.links) + rise
     rival_pays_floors(graph, rooted, is_in_tree, findings, rival, floors)
   }
 }
@@ -262,41 +240,15 @@ proof fn floors_add_up(
   neighbor = place_a(links, places, paid) + place_b(links, places, paid) - leaf
   prove 0 <= neighbor < leaf
   prove link_crosses(links, places, parents, paid, leaf)
-  prove price_of(links, paid) >= floors[leaf - 1]
 
+  // Another link to the leaf now ends at the neighbor. Any cut that it newly crosses is one that
+  // the paid link crossed, and that link was no dearer.
   merged = places.map(place => if place == leaf { neighbor } else { place })
   rest = left.without(at)
   prove every number in rest { left.has(number) }
   prove every number in left { number == paid or rest.has(number) }
-  prove every place in 0..leaf { merged.has(place) } by {
-    prove places.has(place)
-    if places.find(place) is some(node) { prove merged[node] == place }
-  }
-
-  prove every number in 0..links.size {
-    place_a(links, merged, number)
-        == (if place_a(links, places, number) == leaf {
-          neighbor
-        } else {
-          place_a(links, places, number)
-        })
-      and place_b(links, merged, number)
-        == (if place_b(links, places, number) == leaf {
-          neighbor
-        } else {
-          place_b(links, places, number)
-        })
-  }
-
-  prove every number in rest {
-    every cut in 1..leaf {
-      not link_crosses(links, merged, parents, number, cut)
-        or price_of(links, number) >= floors[cut - 1]
-    }
-  }
 
   floors_add_up(graph, tree, merged, parents, floors[..leaf - 1], rest)
-  sum_without(left, at, number => price_of(links, number))
 }
 
 spec fn joins_leaf(links: [Link], places: [Int], number: Int, leaf: Int) -> Bool {

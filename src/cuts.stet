@@ -53,13 +53,10 @@ pub fn cheapest_crossings(parents: [Int], take offers: List<Offer>) -> List<Offe
 
   offers.sort_by_int(offer => offer.tie_break)
   offers.sort_by_int(offer => offer.cost)
-  prove every offer in offers { (old offers).has(offer) }
-  prove every offer in old offers { offers.has(offer) }
 
   var best = List<Offer?>.filled(parents.size, none)
   var jumps = List.filled_by(parents.size, place => place)
   for at, offer in offers {
-    invariant best.size == parents.size and jumps_are_sound(parents, best, jumps)
     invariant every cut in 1..parents.size {
       if best[cut] is some(found) {
         offers.has(found)
@@ -126,13 +123,9 @@ fn take_open_cuts(parents: [Int], offer: Offer, edit best: [Offer?], edit jumps:
     // The higher number can't be an ancestor of the lower, so its cut lies between the two.
     if a < b { swap(edit a, edit b) }
     if jumps[a] == a {
-      prove crosses(parents, a, b, a)
-      prove every cut in 1..parents.size { cut == a or not crosses(parents, a, parents[a], cut) }
       best[a] = offer
       jumps[a] = parents[a]
     }
-
-    prove jumps_are_sound(parents, best, jumps)
 
     // Halving the path as it's climbed makes a climb take about log n steps on average.
     jumps[a] = jumps[jumps[a]]

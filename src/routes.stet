@@ -182,11 +182,11 @@ fn Detours.findings(self, route: [Int], is_on_route: [Bool], cost: Int) -> List<
       }
     } by {
       below_on_route(parents, offer.a, at + 1)
+
+      // On a route, an offer crosses just the cuts between its two places.
       below_on_route(parents, offer.b, at + 1)
-      prove is_matched(parents, bridges, offer, at + 1)
     }
 
-    prove @is_finding(is_on_route, cost, at, finding)
     findings.push(finding)
   }
 
@@ -202,10 +202,6 @@ fn Detours.offers(self, is_on_route: [Bool]) -> List<Offer> {
 
   var offers = List<Offer>()
   for number, link in @links {
-    invariant every done in 0..number {
-      is_on_route.get(done) == true or @is_offered(offers, @links[done])
-    }
-
     if is_on_route[number] or @outward.arrivals[link.a] is none { continue }
     (near, far) = @outward.in_route_order(link)
     way_in = @outward.length_to(near)

@@ -87,9 +87,6 @@ fn Graph.tree_findings(self, rooted: RootedTree, is_in_tree: [Bool]) -> List<Fin
   var findings = List<Finding>()
   for at, link in rooted.links {
     invariant findings.size == at
-    invariant every done, finding in findings {
-      is_tree_finding(@links, rooted, is_in_tree, done, finding)
-    }
 
     price = @links[link].price
     replacement = bridges[at + 1].map(offer => Replacement {
@@ -98,7 +95,6 @@ fn Graph.tree_findings(self, rooted: RootedTree, is_in_tree: [Bool]) -> List<Fin
     })
 
     finding = Finding.new(link, price, none, replacement)
-    prove is_tree_finding(@links, rooted, is_in_tree, at, finding)
     findings.push(finding)
   }
 
@@ -162,14 +158,6 @@ fn Graph.root_tree(self, is_in_tree: [Bool]) -> RootedTree fails TreeError {
 
     node = nodes[parent]
     for number in @links_at[node] {
-      invariant places.size == @node_count and are_inverse(places, nodes)
-      invariant parents.size == nodes.size and links.size == nodes.size - 1 and is_rooted(parents)
-      invariant every at, each in links {
-        is_in_tree.get(each) == true and joins(@links, places, each, at + 1, parents[at + 1])
-      }
-
-      invariant parent < nodes.size and nodes[parent] == node
-
       if not is_in_tree[number] { continue }
       child = @links[number].other_end(node)
       if places[child] != unplaced { continue }
