@@ -12,3 +12,12 @@
 4. The plan stays best at every price in a link's range, and at no price outside it.
 5. A plan that isn't the best is refused with a cheaper one, and a best plan is never refused, even if others tie with it.
 6. Every link of the plan is ranked once, and none comes before a link that would be missed more.
+
+## Other rules
+- Links that would be missed equally are ranked by their numbers.
+- Among equally cheap replacements, a tree takes the bridge with the lowest number. A route takes the detour with the fewest links off the route, and then the lowest bridge.
+- A route's bridge is the link where the detour passes from nodes that are best reached without the failed link to nodes that are best reached through it. A detour may have other new links too.
+- A detour passes no node twice. A supplied route that does is refused: as not optimal if there's a cheaper route, and otherwise as revisiting a node.
+- A negative price anywhere in the graph refuses every question about routes, even if no route could reach that link.
+- A route from a node to itself has no links, and nor has the tree of a graph with one node or none.
+- `without` gives the plan itself for any number that isn't one of the plan's links.
