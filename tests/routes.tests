@@ -122,3 +122,18 @@ test "every best route gets the right report, and every other a cheaper route" (
     }
   }
 }
+
+test "of the cheapest detours, one with the fewest new links is taken" (seed: u32) {
+  var rng = random.new(seed)
+  graph = random_graph(edit rng, 8, 0)
+  to = graph.node_count / 2
+  route = graph.shortest_route(0, to) else return
+  report = graph.assess_route(0, to, route.links)
+  routes = all_routes(graph.links, 0, to)
+  for failed in route.links {
+    detour = report.without(failed) else continue
+    ties = routes.filter(other => not other.has(failed) and cost_of(graph.links, other) == detour.cost)
+    fewest = ties.map(other => other.count(link => not route.links.has(link))).min()
+    expect detour.links.count(link => not route.links.has(link)) == fewest
+  }
+}
