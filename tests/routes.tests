@@ -132,7 +132,8 @@ test "of the cheapest detours, one with the fewest new links is taken" (seed: u3
   routes = all_routes(graph.links, 0, to)
   for failed in route.links {
     detour = report.without(failed) else continue
-    ties = routes.filter(other => not other.has(failed) and cost_of(graph.links, other) == detour.cost)
+    ties =
+      routes.filter(other => not other.has(failed) and cost_of(graph.links, other) == detour.cost)
     fewest = ties.map(other => other.count(link => not route.links.has(link))).min()
     expect detour.links.count(link => not route.links.has(link)) == fewest
   }
