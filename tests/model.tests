@@ -42,6 +42,37 @@ pub fn least_cost(links: [Link], plans: [List<Int>]) -> Int? {
   plans.map(plan => cost_of(links, plan)).min()
 }
 
+// The bridge that NOTES.md gives a failed link of a shortest route. Of the cheapest detours, it
+// looks at those with the fewest new links, and takes the lowest link by which one enters the nodes
+// that are best reached through the failed link.
+pub fn route_bridge(links: [Link], from: Int, to: Int, route: [Int], failed: Int) -> Int? {
+  detours = all_routes(links, from, to).filter(other => not other.has(failed))
+  best = try detours.map(detour => cost_and_new_links(links, route, detour)).min()
+
+  var bridges = List<Int>()
+  for detour in detours.filter(detour => cost_and_new_links(links, route, detour) == best) {
+    var node = from, was_beyond = false
+    for number in detour {
+      node = links[number].a + links[number].b - node
+      is_beyond = best_way(links, from, node, route).has(failed)
+      if is_beyond and not was_beyond { bridges.push(number) }
+      was_beyond = is_beyond
+    }
+  }
+
+  bridges.min()
+}
+
+fn cost_and_new_links(links: [Link], route: [Int], way: [Int]) -> (Int, Int) {
+  (cost_of(links, way), way.count(number => not route.has(number)))
+}
+
+fn best_way(links: [Link], from: Int, to: Int, route: [Int]) -> List<Int> {
+  ways = all_routes(links, from, to)
+  ways.min_by(way => (cost_and_new_links(links, route, way), way.size))
+    else panic("a detour passes the node")
+}
+
 pub fn is_spanning_tree(graph: Graph, plan: [Int]) -> Bool {
   var piece = List.filled_by(graph.node_count, node => node)
   for number in plan {

@@ -1,6 +1,8 @@
 import detour { NotOptimal, Plan, PriceRange, Replacement, RouteError, max_total_price }
 import random
-import ./model { all_routes, cost_of, expect_right_report, graph_of, least_cost, random_graph }
+import ./model {
+  all_routes, cost_of, expect_right_report, graph_of, least_cost, random_graph, route_bridge,
+}
 
 test "the shortest route needn't have the fewest links" {
   graph = graph_of(4, [(0, 2, 5), (1, 0, 2), (1, 2, 2)])
@@ -14,6 +16,20 @@ test "a route needs real nodes, and prices that aren't negative" {
   expect graph.shortest_route(-1, 1) fails :no_such_node(-1)
   expect graph.shortest_route(0, 2) fails :no_such_node(2)
   expect graph.shortest_route(0, 1) fails :negative_price(1)
+}
+
+test "a negative price anywhere refuses every question about routes" {
+  // The link is beside the route, at a dead end, out of reach, or a loop in any of those places.
+  negative = (each(0..5), each(0..5), -1)
+  number = each(0..=2)
+  var links: List<(Int, Int, Int)> = [(0, 1, 1), (1, 2, 1)]
+  links.insert(number, negative)
+  graph = graph_of(5, links)
+  route: List<Int> = [Int(number == 0)]
+
+  expect graph.shortest_route(0, each(0, 1, 4)) fails :negative_price(number)
+  expect graph.assess_route(0, 1, route) fails RouteError.negative_price(number)
+  expect graph.assess_route(0, 0, []) fails RouteError.negative_price(number)
 }
 
 test "the shortest route is the cheapest of all routes" (seed: u32) {
@@ -136,5 +152,22 @@ test "of the cheapest detours, one with the fewest new links is taken" (seed: u3
       routes.filter(other => not other.has(failed) and cost_of(graph.links, other) == detour.cost)
     fewest = ties.map(other => other.count(link => not route.links.has(link))).min()
     expect detour.links.count(link => not route.links.has(link)) == fewest
+  }
+}
+
+test "of two bridges that tie, a route takes the lower" {
+  report = graph_of(2, [(0, 1, 1), (0, 1, 5), (0, 1, 5)]).assess_route(0, 1, [0])
+  expect report.ranked[0].fallback == :replaced(Replacement { bridge: 1, extra_cost: 4 })
+}
+
+test "a route's bridge is the lowest link where a best detour crosses the gap" (seed: u32) {
+  var rng = random.new(seed)
+  graph = random_graph(edit rng, 7, 0)
+  for to in 0..graph.node_count {
+    route = graph.shortest_route(0, to) else continue
+    for finding in graph.assess_route(0, to, route.links).ranked {
+      bridge = if finding.fallback is :replaced(found) { some(found.bridge) } else { none }
+      expect bridge == route_bridge(graph.links, 0, to, route.links, finding.link)
+    }
   }
 }

@@ -1,6 +1,8 @@
 import detour { Finding, NotOptimal, Plan, PriceRange, Replacement, TreeError }
 import random
-import ./model { all_trees, cost_of, expect_right_report, graph_of, least_cost, random_graph }
+import ./model {
+  all_trees, cost_of, expect_right_report, graph_of, is_spanning_tree, least_cost, random_graph,
+}
 
 test "only a connected graph has a spanning tree" {
   links: List<(Int, Int, Int)> = [(0, 1, 3), (1, 2, 5), (2, 0, -1)]
@@ -80,5 +82,24 @@ test "every best tree gets the right report, and every other a cheaper tree" (se
     expect report.plan.cost == least_cost(graph.links, trees)
     expect_right_report(graph.links, trees, tree, report)
     expect report.ranked.all(finding => finding.prices.lowest is none)
+  }
+}
+
+test "of two bridges that tie, a tree takes the lower" {
+  report = graph_of(2, [(0, 1, 1), (0, 1, 5), (0, 1, 5)]).assess_tree([0])
+  expect report.ranked[0].fallback == :replaced(Replacement { bridge: 1, extra_cost: 4 })
+}
+
+test "a tree's bridge is the lowest of the cheapest links that mend it" (seed: u32) {
+  var rng = random.new(seed)
+  graph = random_graph(edit rng, 12, -2)
+  tree = graph.cheapest_tree() else return
+  for finding in graph.assess_tree(tree.links).ranked {
+    kept = tree.links.filter(number => number != finding.link)
+    spares = List
+      .filled_by(graph.links.size, number => number)
+      .filter(spare => spare != finding.link and is_spanning_tree(graph, kept + [spare]))
+    bridge = if finding.fallback is :replaced(found) { some(found.bridge) } else { none }
+    expect bridge == spares.min_by(spare => (graph.links[spare].price, spare))
   }
 }
