@@ -13,6 +13,16 @@ spec fn are_stops(links: [Link], from: Int, to: Int, route: [Int], stops: [Int])
     }
 }
 
+proof fn route_has_stops(links: [Link], from: Int, to: Int, route: [Int]) {
+  require is_route(links, from, to, route)
+  claim are_stops(links, from, to, route, stops_of(links, from, route))
+  decreases route.size
+
+  if route.last() is some(last) {
+    route_has_stops(links, from, links[last].other_end(to), route[..route.size - 1])
+  }
+}
+
 // A finished search knows a way to `from` that's as cheap as going to `to` and back along a route.
 proof fn way_back_is_cheapest(
   links: [Link],

@@ -25,6 +25,7 @@ RouteError is Shown {
 
 // Returns a cheapest route, or none if the two nodes aren't connected.
 pub fn Graph.shortest_route(self, from: Int, to: Int) -> Plan? fails RouteError {
+  claim succeeds == @allows_trip(from, to)
   claim if succeeds and result is some(best) {
     is_route(@links, from, to, best.links) and best.cost == cost_of(@links, best.links)
   }
@@ -56,7 +57,23 @@ pub fn Graph.shortest_route(self, from: Int, to: Int) -> Plan? fails RouteError 
 pub fn Graph.assess_route(self, from: Int, to: Int, route: [Int]) -> Report
     fails RouteError | NotOptimal {
   claim if succeeds {
-    is_route(@links, from, to, route) and result.describes(@links, route)
+    is_simple_route(@links, from, to, route) and result.describes(@links, route)
+  }
+
+  claim if not @allows_trip(from, to) or not is_route(@links, from, to, route) {
+    fails RouteError(_)
+  }
+
+  // With the last claim below, this says that a best route is never refused.
+  claim if fails RouteError(_) {
+    not (@allows_trip(from, to) and is_simple_route(@links, from, to, route))
+  }
+
+  // A route with a loop that costs something is refused as not optimal.
+  claim if fails RouteError.revisits(_) {
+    every rival: List<Int> {
+      if is_route(@links, from, to, rival) { cost_of(@links, rival) >= cost_of(@links, route) }
+    }
   }
 
   claim if succeeds {
@@ -87,9 +104,18 @@ pub fn Graph.assess_route(self, from: Int, to: Int, route: [Int]) -> Report
     fail NotOptimal { cheaper: checked_route(@links, from, to, best, cost) }
   }
 
+  prove every rival: List<Int> {
+    if is_route(@links, from, to, rival) { cost_of(@links, rival) >= cost_of(@links, route) }
+  } by {
+    way_there_is_cheapest(@links, outward, from, to, rival)
+  }
+
   // A loop that has got this far is free. It's refused since its links have no gap to bridge.
   var seen = Set<Int>()
-  for stop in stops {
+  for at, stop in stops {
+    invariant every node: Int { seen.has(node) == stops[..at].has(node) }
+    invariant stops[..at].all_distinct(node => node)
+
     if not seen.add(stop) { fail RouteError.revisits(stop) }
   }
 
@@ -107,6 +133,9 @@ pub fn Graph.assess_route(self, from: Int, to: Int, route: [Int]) -> Report
 }
 
 fn Graph.check_trip(self, from: Int, to: Int) fails RouteError {
+  claim succeeds == @allows_trip(from, to)
+  claim never fails :revisits(_)
+
   if not 0 <= from < @node_count { fail :no_such_node(from) }
   if not 0 <= to < @node_count { fail :no_such_node(to) }
 
@@ -116,14 +145,20 @@ fn Graph.check_trip(self, from: Int, to: Int) fails RouteError {
 
 // Returns the nodes that a route passes, including both its ends.
 fn follow(links: [Link], from: Int, to: Int, route: [Int]) -> List<Int> fails RouteError {
+  claim succeeds == is_route(links, from, to, route)
+  claim never fails :revisits(_)
   claim if succeeds {
-    is_route(links, from, to, route) and are_stops(links, from, to, route, result)
+    result == stops_of(links, from, route) and are_stops(links, from, to, route, result)
   }
+
+  proof if is_route(links, from, to, route) { route_has_stops(links, from, to, route) }
 
   var stops: List<Int> = [from], node = from
   for at, number in route {
     invariant is_route(links, from, node, route[..at])
       and are_stops(links, from, node, route[..at], stops)
+    invariant stops == stops_of(links, from, route[..at])
+    invariant if is_route(links, from, to, route) { node == stops_of(links, from, route)[at] }
 
     link = links.get(number) else fail :no_such_link(number)
     if not link.touches(node) { fail :breaks_at(at) }

@@ -15,6 +15,26 @@ pub spec fn is_route(links: [Link], from: Int, to: Int, plan: [Int]) -> Bool {
   is_route(links, from, previous, plan[..plan.size - 1])
 }
 
+// Whether both nodes are the graph's, and none of its prices is negative.
+pub spec fn Graph.allows_trip(self, from: Int, to: Int) -> Bool {
+  0 <= from < @node_count and 0 <= to < @node_count and every link in @links { link.price >= 0 }
+}
+
+// The nodes that a route passes, including both its ends.
+pub spec fn stops_of(links: [Link], from: Int, plan: [Int]) -> [Int] {
+  claim result.size == plan.size + 1
+
+  last = plan.last() else return [from]
+  before = stops_of(links, from, plan[..plan.size - 1])
+  link = links.get(last) else return before + [from]
+  before + [if before[plan.size - 1] == link.a { link.b } else { link.a }]
+}
+
+// Whether these links lead from one node to the other, and pass no node twice.
+pub spec fn is_simple_route(links: [Link], from: Int, to: Int, plan: [Int]) -> Bool {
+  is_route(links, from, to, plan) and stops_of(links, from, plan).all_distinct(node => node)
+}
+
 // A spanning tree has one link fewer than there are nodes, and however the nodes are split into two
 // sides, one of its links joins them.
 pub spec fn Graph.is_spanning_tree(self, plan: [Int]) -> Bool {
