@@ -4,7 +4,9 @@
 pub module
 
 import graph { UnionFind }
-import ./src/cuts { Offer, cheapest_crossings, crosses, is_below, is_matched, is_rooted }
+import ./src/cuts {
+  Offer, are_in_link_order, cheapest_crossings, crosses, is_below, is_matched, is_rooted,
+}
 
 part src/graphs, src/reports, src/search, src/routes, src/trees
 part src/terms, proofs/plans, proofs/routes, proofs/trees, proofs/mending

@@ -14,6 +14,7 @@ proof fn bridges_mend(
   require are_tree_findings(graph.links, rooted, is_in_tree, findings)
   claim graph.is_spanning_tree(tree)
   claim every finding in findings { finding.mends(graph, tree) }
+  claim every finding in findings { finding.has_lowest_bridge(graph, tree) }
 
   distinct_subset_is_permutation(rooted.links, tree)
   rejoined_tree_spans(graph, rooted, tree, 0, 0)
@@ -27,6 +28,40 @@ proof fn bridges_mend(
       rejoined_tree_spans(graph, rooted, instead, at + 1, found.bridge)
       distinct_count(rooted.links, at)
       mending_cost(graph.links, tree, finding.link, found.bridge)
+    }
+  }
+
+  prove every at, finding in findings { finding.has_lowest_bridge(graph, tree) } by {
+    prove is_tree_finding(graph.links, rooted, is_in_tree, at, finding)
+    prove every spare in 0..graph.links.size {
+      if spare != finding.link and graph.is_spanning_tree(mended(tree, finding.link, spare)) {
+        not is_in_tree[spare]
+          and link_crosses(graph.links, rooted.places, rooted.parents, spare, at + 1)
+      }
+    } by {
+      mending_link_crosses(graph, rooted, tree, at, spare)
+    }
+  }
+}
+
+// No other link of the tree crosses a link's cut, so whatever mends the tree has to.
+proof fn mending_link_crosses(graph: Graph, rooted: RootedTree, tree: [Int], at: Int, spare: Int) {
+  require rooted.spans(graph), 0 <= at < rooted.links.size, spare != rooted.links[at]
+  require every number in tree { rooted.links.has(number) }
+  require graph.is_spanning_tree(mended(tree, rooted.links[at], spare))
+  claim link_crosses(graph.links, rooted.places, rooted.parents, spare, at + 1)
+    and not tree.has(spare)
+
+  prove every other, number in rooted.links {
+    other == at or not link_crosses(graph.links, rooted.places, rooted.parents, number, at + 1)
+  }
+
+  sides = rooted.places.map(place => is_below(rooted.parents, place, at + 1))
+  if rooted.places.find(at + 1) is some(inside) and rooted.places.find(0) is some(outside) {
+    prove sides[inside] and not sides[outside]
+    prove sides.has(true) and sides.has(false)
+    prove any number in mended(tree, rooted.links[at], spare) {
+      sides[graph.links[number].a] != sides[graph.links[number].b]
     }
   }
 }

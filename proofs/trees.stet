@@ -17,12 +17,13 @@ spec fn place_b(links: [Link], places: [Int], number: Int) -> Int {
 spec fn is_tree_offer(links: [Link], places: [Int], offer: Offer) -> Bool {
   0 <= offer.link < links.size
     and offer.cost == price_of(links, offer.link)
+    and offer.tie_break == 0
     and offer.a == place_a(links, places, offer.link)
     and offer.b == place_b(links, places, offer.link)
 }
 
 // Whether a finding is about the tree's link at `at`, and has the cheapest spare link across its
-// cut.
+// cut, and the lowest of those.
 spec fn is_tree_finding(
   links: [Link],
   rooted: RootedTree,
@@ -44,6 +45,7 @@ spec fn is_tree_finding(
           and link_crosses(links, rooted.places, rooted.parents, spare, at + 1) {
         finding.fallback is :replaced(best)
           and price_of(links, spare) >= price_of(links, finding.link) + best.extra_cost
+          and (spare >= best.bridge or price_of(links, spare) > price_of(links, best.bridge))
       }
     }
 }

@@ -5,8 +5,20 @@
 // such a tree too, one with no branches.
 
 // A link that could join places a and b at some cost. Of two that cost the same, the one with the
-// lower `tie_break` is preferred, and then the one that was offered first.
+// lower `tie_break` is preferred, and then the lower link.
 pub data Offer { link: Int, a: Int, b: Int, cost: Int, tie_break: Int = 0 }
+
+pub spec fn Offer.beats(self, other: Offer) -> Bool {
+  if @cost != other.cost { return @cost < other.cost }
+  if @tie_break != other.tie_break { return @tie_break < other.tie_break }
+  @link < other.link
+}
+
+pub spec fn are_in_link_order(offers: [Offer]) -> Bool {
+  every later in 0..offers.size {
+    every earlier in 0..later { offers[earlier].link < offers[later].link }
+  }
+}
 
 pub spec fn is_rooted(parents: [Int]) -> Bool {
   every place in 1..parents.size { 0 <= parents[place] < place }
@@ -27,10 +39,10 @@ pub spec fn crosses(parents: [Int], a: Int, b: Int, cut: Int) -> Bool {
   is_below(parents, a, cut) != is_below(parents, b, cut)
 }
 
-// If the offer crosses the cut, then `best` has one for it that costs no more.
+// If the offer crosses the cut, then `best` has one for it that it doesn't beat.
 pub spec fn is_matched(parents: [Int], best: [Offer?], offer: Offer, cut: Int) -> Bool {
   not crosses(parents, offer.a, offer.b, cut)
-    or (best.get(cut) is some(some(found)) and found.cost <= offer.cost)
+    or (best.get(cut) is some(some(found)) and not offer.beats(found))
 }
 
 // Returns the best offer that crosses each cut. Item 0 is none, since the root has no cut.
@@ -39,7 +51,7 @@ pub spec fn is_matched(parents: [Int], best: [Offer?], offer: Offer, cut: Int) -
 // over those that are taken, so no cut is taken twice.
 pub fn cheapest_crossings(parents: [Int], take offers: List<Offer>) -> List<Offer?> {
   require every offer in offers { 0 <= offer.a < parents.size and 0 <= offer.b < parents.size }
-  proved require is_rooted(parents)
+  proved require is_rooted(parents) and are_in_link_order(offers)
   claim result.size == parents.size
   claim every cut in 1..parents.size {
     every offer in old offers { is_matched(parents, result, offer, cut) }
@@ -52,7 +64,18 @@ pub fn cheapest_crossings(parents: [Int], take offers: List<Offer>) -> List<Offe
   }
 
   offers.sort_by_int(offer => offer.tie_break)
+  prove every later in 0..offers.size {
+    every earlier in 0..later {
+      offers[earlier].tie_break < offers[later].tie_break
+        or (offers[earlier].tie_break == offers[later].tie_break
+          and offers[earlier].link < offers[later].link)
+    }
+  }
+
   offers.sort_by_int(offer => offer.cost)
+  prove every later in 0..offers.size {
+    every earlier in 0..later { offers[earlier].beats(offers[later]) }
+  }
 
   var best = List<Offer?>.filled(parents.size, none)
   var jumps = List.filled_by(parents.size, place => place)
@@ -61,7 +84,7 @@ pub fn cheapest_crossings(parents: [Int], take offers: List<Offer>) -> List<Offe
       if best[cut] is some(found) {
         offers.has(found)
           and crosses(parents, found.a, found.b, cut)
-          and every later in at..offers.size { found.cost <= offers[later].cost }
+          and every later in at..offers.size { not offers[later].beats(found) }
       }
     }
 

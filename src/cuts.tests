@@ -4,7 +4,7 @@ test "an offer takes the cuts between its ends that no cheaper one crosses" {
   // The tree is 0 - 1 - 2 - 3, with 4 hanging from 1.
   short = Offer { link: 7, a: 3, b: 2, cost: 1 }
   long = Offer { link: 8, a: 3, b: 4, cost: 2 }
-  expect cheapest_crossings([0, 0, 1, 2, 1], [long, short]) == [none, none, long, short, long]
+  expect cheapest_crossings([0, 0, 1, 2, 1], [short, long]) == [none, none, long, short, long]
 }
 
 fn has_ancestor(parents: [Int], place: Int, ancestor: Int) -> Bool {

@@ -231,6 +231,7 @@ fn Detours.findings(self, route: [Int], is_on_route: [Bool], cost: Int) -> List<
 // A node's place is the stop where the best way to it leaves the route. A link between two places
 // offers a detour round the part of the route that lies between them.
 fn Detours.offers(self, is_on_route: [Bool]) -> List<Offer> {
+  claim are_in_link_order(result)
   claim every number, link in @links {
     is_on_route.get(number) == true or @is_offered(result, link)
   }

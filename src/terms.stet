@@ -79,10 +79,14 @@ pub spec fn Finding.has_full_range(self, links: [Link], lowest: Int?) -> Bool {
   }
 }
 
-pub spec fn Finding.is_missed_more(self, other: Finding) -> Bool {
-  other.fallback is :replaced(theirs) and match @fallback {
-    :indispensable => true
-    :replaced(ours) => ours.extra_cost > theirs.extra_cost
+// Whether this link would be missed more than the other, or as much and has a lower number.
+pub spec fn Finding.outranks(self, other: Finding) -> Bool {
+  match (@fallback, other.fallback) {
+    (:indispensable, :indispensable) => @link < other.link
+    (:indispensable, :replaced(_)) => true
+    (:replaced(_), :indispensable) => false
+    (:replaced(ours), :replaced(theirs)) => ours.extra_cost > theirs.extra_cost
+      or (ours.extra_cost == theirs.extra_cost and @link < other.link)
   }
 }
 
@@ -96,7 +100,7 @@ pub spec fn Report.describes(self, links: [Link], plan: [Int]) -> Bool {
 
 pub spec fn is_ranked(findings: [Finding]) -> Bool {
   every later in 0..findings.size {
-    every earlier in 0..later { not findings[later].is_missed_more(findings[earlier]) }
+    every earlier in 0..later { not findings[later].outranks(findings[earlier]) }
   }
 }
 
@@ -119,4 +123,14 @@ pub spec fn Finding.mends(self, graph: Graph, tree: [Int]) -> Bool {
   graph.is_spanning_tree(instead)
     and not instead.has(@link)
     and cost_of(graph.links, instead) == cost_of(graph.links, tree) + found.extra_cost
+}
+
+// Whether no link with a lower number would mend the tree at the same price as the bridge.
+pub spec fn Finding.has_lowest_bridge(self, graph: Graph, tree: [Int]) -> Bool {
+  :replaced(found) = @fallback else return true
+  every spare in 0..found.bridge {
+    spare == @link
+      or price_of(graph.links, spare) != price_of(graph.links, found.bridge)
+      or not graph.is_spanning_tree(mended(tree, @link, spare))
+  }
 }

@@ -35,7 +35,9 @@ pub fn Graph.cheapest_tree(self) -> Plan? {
 pub fn Graph.assess_tree(self, tree: [Int]) -> Report fails TreeError | NotOptimal {
   claim if succeeds { @is_spanning_tree(tree) and result.describes(@links, tree) }
   claim if succeeds {
-    every finding in result.ranked { finding.mends(self, tree) }
+    every finding in result.ranked {
+      finding.mends(self, tree) and finding.has_lowest_bridge(self, tree)
+    }
   }
 
   claim if fails NotOptimal(_) {
@@ -178,6 +180,7 @@ fn Graph.root_tree(self, is_in_tree: [Bool]) -> RootedTree fails TreeError {
 
 // Each link outside the tree offers to stand in, at its own price.
 fn Graph.tree_offers(self, rooted: RootedTree, is_in_tree: [Bool]) -> List<Offer> {
+  claim are_in_link_order(result)
   claim every offer in result {
     is_in_tree.get(offer.link) == false and is_tree_offer(@links, rooted.places, offer)
   }
