@@ -9,4 +9,4 @@ import ./src/cuts {
 }
 
 part src/graphs, src/reports, src/search, src/routes, src/trees
-part src/terms, proofs/plans, proofs/routes, proofs/trees, proofs/mending
+part src/terms, proofs/plans, proofs/routes, proofs/trees, proofs/mending, proofs/kruskal

@@ -47,6 +47,14 @@ pub spec fn Graph.is_spanning_tree(self, plan: [Int]) -> Bool {
     }
 }
 
+pub spec fn Graph.is_cheapest_tree(self, plan: Plan) -> Bool {
+  @is_spanning_tree(plan.links)
+    and plan.cost == cost_of(@links, plan.links)
+    and every rival: List<Int> {
+      if @is_spanning_tree(rival) { cost_of(@links, rival) >= plan.cost }
+    }
+}
+
 // What a plan would cost if one link had another price.
 pub spec fn cost_at(links: [Link], plan: [Int], link: Int, price: Int) -> Int {
   plan.sum(number => if number == link { price } else { price_of(links, number) })

@@ -16,18 +16,37 @@ TreeError is Shown {
 // Returns a cheapest spanning tree, or none if the graph isn't connected. This is Kruskal's
 // algorithm, so the links come cheapest first.
 pub fn Graph.cheapest_tree(self) -> Plan? {
+  claim if result is some(best) { @is_cheapest_tree(best) }
+  claim if result is none {
+    every rival: List<Int> { not @is_spanning_tree(rival) }
+  }
+
   var by_price = List.filled_by(@links.size, number => number)
+  prove every number in 0..@links.size { by_price[number] == number and by_price.has(number) }
   by_price.sort_by_int(number => @links[number].price)
 
   var pieces = UnionFind.new(), tree = Plan { links: [], cost: 0 }
-  for number in by_price {
+  spec var merges = no_merges(@node_count)
+  proof merging_starts(self, by_price)
+  for at, number in by_price {
+    invariant merges.are_sound(self, tree.links, by_price[..at])
+    invariant every node, root in merges.roots { pieces.smallest_in_set(node) == root }
+    invariant tree.cost == cost_of(@links, tree.links)
+
     link = @links[number]
+    prove every other in 0..@links.size {
+      by_price[..at].has(other) or @links[other].price >= link.price
+    }
+
+    proof merging_goes_on(self, merges, tree.links, by_price[..at], number)
+    spec merges = merges.after(link)
     if pieces.union(link.a, link.b) {
       tree.links.push(number)
       tree.cost += link.price
     }
   }
 
+  proof merging_ends(self, merges, tree.links, by_price)
   if tree.links.size < @node_count - 1 { none } else { tree }
 }
 
@@ -40,10 +59,8 @@ pub fn Graph.assess_tree(self, tree: [Int]) -> Report fails TreeError | NotOptim
     }
   }
 
-  claim if fails NotOptimal(_) {
-    any rival: List<Int> {
-      @is_spanning_tree(rival) and cost_of(@links, rival) < cost_of(@links, tree)
-    }
+  claim if fails NotOptimal(refusal) {
+    @is_cheapest_tree(refusal.cheaper) and refusal.cheaper.cost < cost_of(@links, tree)
   }
 
   claim if succeeds {
