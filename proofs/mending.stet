@@ -126,3 +126,23 @@ proof fn sides_follow_tree(graph: Graph, rooted: RootedTree, sides: [Bool], cut:
     sides_follow_tree(graph, rooted, sides, cut, link.other_end(node))
   }
 }
+
+// No marked link leads from the nodes that have a place to those that don't.
+proof fn unplaced_node_is_cut_off(graph: Graph, is_in_tree: [Bool], places: [Int], outside: Int) {
+  require places.size == graph.node_count, places.get(0) == 0, places.get(outside) == unplaced
+  require every node, place in places {
+    place == unplaced or is_explored(graph.links, is_in_tree, places, node)
+  }
+
+  claim every plan: List<Int> {
+    if every number in plan { is_in_tree.get(number) == true } { not graph.is_spanning_tree(plan) }
+  }
+
+  prove every plan: List<Int> {
+    if graph.is_spanning_tree(plan) {
+      any number in plan { is_in_tree.get(number) != true }
+    }
+  } by {
+    leaf_is_reached(graph, plan, places, unplaced)
+  }
+}

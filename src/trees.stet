@@ -59,6 +59,8 @@ pub fn Graph.assess_tree(self, tree: [Int]) -> Report fails TreeError | NotOptim
     }
   }
 
+  // Together, these two say that a cheapest tree is never refused.
+  claim (fails TreeError(_)) == not @is_spanning_tree(tree)
   claim if fails NotOptimal(refusal) {
     @is_cheapest_tree(refusal.cheaper) and refusal.cheaper.cost < cost_of(@links, tree)
   }
@@ -154,10 +156,25 @@ spec fn are_inverse(places: [Int], nodes: [Int]) -> Bool {
     and every node, place in places { place == unplaced or nodes.get(place) == node }
 }
 
+// Whether each marked link at a node leads to one that has a place.
+spec fn is_explored(links: [Link], is_in_tree: [Bool], places: [Int], node: Int) -> Bool {
+  every number, link in links {
+    is_in_tree.get(number) != true
+      or not link.touches(node)
+      or (places.get(link.other_end(node)) is some(place) and place != unplaced)
+  }
+}
+
 const unplaced = -1
 
 // Numbers the nodes breadth first, along the marked links. A link that closes a cycle is left out.
 fn Graph.root_tree(self, is_in_tree: [Bool]) -> RootedTree fails TreeError {
+  claim if fails {
+    every plan: List<Int> {
+      if every number in plan { is_in_tree.get(number) == true } { not @is_spanning_tree(plan) }
+    }
+  }
+
   claim if succeeds { result.spans(self) }
   claim if succeeds {
     every number in result.links { is_in_tree.get(number) == true }
@@ -175,8 +192,21 @@ fn Graph.root_tree(self, is_in_tree: [Bool]) -> RootedTree fails TreeError {
       is_in_tree.get(number) == true and joins(@links, places, number, at + 1, parents[at + 1])
     }
 
+    invariant parent <= nodes.size and places[0] == 0
+    invariant every other, place in places {
+      not 0 <= place < parent or is_explored(@links, is_in_tree, places, other)
+    }
+
     node = nodes[parent]
-    for number in @links_at[node] {
+    for at, number in @links_at[node] {
+      invariant every other, place in places {
+        not 0 <= place < parent or is_explored(@links, is_in_tree, places, other)
+      }
+
+      invariant every done in @links_at[node][..at] {
+        is_in_tree.get(done) != true or places[@links[done].other_end(node)] != unplaced
+      }
+
       if not is_in_tree[number] { continue }
       child = @links[number].other_end(node)
       if places[child] != unplaced { continue }
@@ -189,7 +219,11 @@ fn Graph.root_tree(self, is_in_tree: [Bool]) -> RootedTree fails TreeError {
     parent += 1
   }
 
-  if places.find(unplaced) is some(node) { fail :leaves_out(node) }
+  if places.find(unplaced) is some(node) {
+    proof unplaced_node_is_cut_off(self, is_in_tree, places, node)
+    fail :leaves_out(node)
+  }
+
   proof pigeonhole_in_range(places, place => place, 0, nodes.size)
   proof pigeonhole_in_range(nodes, node => node, 0, places.size)
   RootedTree { places, parents, links }
