@@ -9,4 +9,10 @@ import ./src/cuts {
 }
 
 part src/graphs, src/reports, src/search, src/routes, src/trees
-part src/terms, proofs/plans, proofs/routes, proofs/trees, proofs/mending, proofs/kruskal
+part src/terms
+part proofs/plans
+part proofs/search
+part proofs/routes
+part proofs/trees
+part proofs/mending
+part proofs/kruskal

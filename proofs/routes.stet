@@ -7,9 +7,7 @@ spec fn are_stops(links: [Link], from: Int, to: Int, route: [Int], stops: [Int])
     and stops[0] == from
     and stops[route.size] == to
     and every at, number in route {
-      0 <= number < links.size
-        and links[number].touches(stops[at])
-        and links[number].other_end(stops[at]) == stops[at + 1]
+      is_end(links, number, stops[at]) and across(links, number, stops[at]) == stops[at + 1]
     }
 }
 
@@ -19,49 +17,37 @@ proof fn route_has_stops(links: [Link], from: Int, to: Int, route: [Int]) {
   decreases route.size
 
   if route.last() is some(last) {
-    route_has_stops(links, from, links[last].other_end(to), route[..route.size - 1])
+    route_has_stops(links, from, across(links, last, to), route[..route.size - 1])
   }
 }
 
-// A finished search knows a way to `from` that's as cheap as going to `to` and back along a route.
-proof fn way_back_is_cheapest(
-  links: [Link],
-  ways: Ways,
-  start: Int,
-  from: Int,
-  to: Int,
-  route: [Int],
-  cost: Int,
-) {
-  require ways.are_from(links, start),
-    is_route(links, from, to, route),
-    is_within(ways.arrivals, to, cost)
-  claim is_within(ways.arrivals, from, cost + cost_of(links, route))
+proof fn stops_make_route(links: [Link], from: Int, to: Int, route: [Int], stops: [Int]) {
+  require are_stops(links, from, to, route, stops)
+  claim is_route(links, from, to, route) and stops_of(links, from, route) == stops
   decreases route.size
 
-  if route.last() is some(last) {
-    link = links[last]
-    way_back_is_cheapest(
+  if route.size > 0 {
+    stops_make_route(
       links,
-      ways,
-      start,
       from,
-      link.other_end(to),
+      stops[route.size - 1],
       route[..route.size - 1],
-      cost + link.price,
+      stops[..route.size],
     )
   }
 }
 
-proof fn way_there_is_cheapest(links: [Link], ways: Ways, from: Int, to: Int, route: [Int]) {
-  require ways.are_from(links, from), is_route(links, from, to, route)
-  claim is_within(ways.arrivals, to, cost_of(links, route))
-  decreases route.size
-
-  if route.last() is some(last) {
-    before = links[last].other_end(to)
-    way_there_is_cheapest(links, ways, from, before, route[..route.size - 1])
+proof fn route_reverses(links: [Link], from: Int, to: Int, route: [Int]) {
+  require is_route(links, from, to, route)
+  claim is_route(links, to, from, route.reversed())
+  claim stops_of(links, to, route.reversed()) == stops_of(links, from, route).reversed()
+  claim cost_of(links, route.reversed()) == cost_of(links, route)
+  claim if is_simple_route(links, from, to, route) {
+    is_simple_route(links, to, from, route.reversed())
   }
+
+  route_has_stops(links, from, to, route)
+  stops_make_route(links, to, from, route.reversed(), stops_of(links, from, route).reversed())
 }
 
 proof fn below_on_route(parents: [Int], place: Int, cut: Int) {
@@ -73,16 +59,16 @@ proof fn below_on_route(parents: [Int], place: Int, cut: Int) {
   if place > cut { below_on_route(parents, place - 1, cut) }
 }
 
-spec fn Ways.length(self, node: Int) -> Length? {
-  if @arrivals.get(node) is some(some(arrival)) { arrival.length } else { none }
+spec fn Ways.known_length(self, node: Int) -> Length? {
+  if @reach(node) { @length(node) } else { none }
 }
 
 // Whether there's an offer for going from `near` to `far` at this price, if that leads onward.
 spec fn Detours.is_step_offered(self, offers: [Offer], near: Int, far: Int, price: Int) -> Bool {
-  way_in = @outward.length(near) else return true
-  beyond = @outward.length(far) else return true
+  way_in = @outward.known_length(near) else return true
+  beyond = @outward.known_length(far) else return true
   way_in.on_route >= beyond.on_route
-    or (@homeward.length(far) is some(way_out) and any offer in offers {
+    or (@homeward.known_length(far) is some(way_out) and any offer in offers {
       offer.a == way_in.on_route
         and offer.b == beyond.on_route
         and offer.cost == way_in.cost + price + way_out.cost
@@ -98,7 +84,7 @@ spec fn Detours.is_offered(self, offers: [Offer], link: Link) -> Bool {
 // by the best way to the end.
 spec fn Detours.is_no_worse(self, cost: Int, finding: Finding, node: Int, spent: Int) -> Bool {
   finding.fallback is :replaced(found)
-    and @homeward.length(node) is some(way_out)
+    and @homeward.known_length(node) is some(way_out)
     and cost + found.extra_cost <= spent + way_out.cost
 }
 
@@ -112,8 +98,8 @@ spec fn Detours.covers_step(
   far: Int,
   price: Int,
 ) -> Bool {
-  way_in = @outward.length(near) else return true
-  beyond = @outward.length(far) else return true
+  way_in = @outward.known_length(near) else return true
+  beyond = @outward.known_length(far) else return true
   not way_in.on_route <= at < beyond.on_route
     or @is_no_worse(cost, finding, far, way_in.cost + price)
 }
@@ -146,10 +132,10 @@ spec fn Detours.are_findings(
 
 // What's known once a route has been accepted.
 spec fn Detours.follow(self, route: [Int], stops: [Int], is_on_route: [Bool]) -> Bool {
-  @outward.are_from(@links, @from)
-    and @homeward.are_from(@links, @to)
+  @outward.are_best(@links, is_on_route, @from)
+    and @homeward.are_best(@links, is_on_route, @to)
     and are_stops(@links, @from, @to, route, stops)
-    and (every place, stop in stops { @outward.length(stop)?.on_route == place })
+    and (every place, stop in stops { @outward.known_length(stop)?.on_route == place })
     and is_on_route.size == @links.size
     and every number in 0..@links.size { is_on_route[number] == route.has(number) }
 }
@@ -171,18 +157,18 @@ proof fn gap_is_crossed(
   require detours.follow(route, stops, is_on_route), 0 <= at < route.size
   require detours.is_finding(is_on_route, cost, at, finding)
   require is_route(detours.links, detours.from, node, rival), not rival.has(route[at])
-  require detours.outward.length(node) is some(here) and here.on_route > at
+  require detours.outward.known_length(node) is some(here) and here.on_route > at
   claim detours.is_no_worse(cost, finding, node, cost_of(detours.links, rival))
   decreases rival.size
 
   links = detours.links
   last = rival.last() else return
-  before = links[last].other_end(node)
+  before = across(links, last, node)
   so_far = rival[..rival.size - 1]
-  way_there_is_cheapest(links, detours.outward, detours.from, before, so_far)
-  if detours.outward.length(before) is some(there) and there.on_route > at {
+  way_is_cheapest(detours.outward, links, is_on_route, detours.from, before, so_far)
+  if detours.outward.known_length(before) is some(there) and there.on_route > at {
     gap_is_crossed(detours, route, stops, is_on_route, cost, at, finding, before, so_far)
-    prove is_relaxed(detours.homeward.arrivals, links, node)
+    prove detours.homeward.is_link_relaxed(links, is_on_route, node, last)
   } else {
     // This step crosses the gap, which no other link of the route does, so it's a bridge.
     prove not route.has(last)
@@ -200,7 +186,7 @@ proof fn route_report_is_right(
   require detours.follow(route, stops, is_on_route),
     is_route(detours.links, detours.from, detours.to, route)
   require detours.are_findings(route, is_on_route, report.plan.cost, findings)
-  require detours.outward.length(detours.to)?.cost == report.plan.cost
+  require detours.outward.known_length(detours.to)?.cost == report.plan.cost
   require report.plan.links == route, report.plan.cost >= cost_of(detours.links, route)
   require is_permutation(report.ranked, findings)
   claim report.plan.cost == cost_of(detours.links, route)
@@ -220,7 +206,7 @@ proof fn route_report_is_right(
   prove every rival: List<Int> {
     if is_route(links, detours.from, detours.to, rival) { report.withstands(links, rival) }
   } by {
-    way_there_is_cheapest(links, detours.outward, detours.from, detours.to, rival)
+    way_is_cheapest(detours.outward, links, is_on_route, detours.from, detours.to, rival)
     prove every at, finding in findings { finding.withstands(links, route, rival) } by {
       if not rival.has(finding.link) {
         gap_is_crossed(

@@ -26,28 +26,18 @@ RouteError is Shown {
 // Returns a cheapest route, or none if the two nodes aren't connected.
 pub fn Graph.shortest_route(self, from: Int, to: Int) -> Plan? fails RouteError {
   claim succeeds == @allows_trip(from, to)
-  claim if succeeds and result is some(best) {
-    is_route(@links, from, to, best.links) and best.cost == cost_of(@links, best.links)
-  }
-
-  claim if succeeds {
-    every rival: List<Int> {
-      if is_route(@links, from, to, rival) {
-        result is some(best) and best.cost <= cost_of(@links, rival)
-      }
-    }
+  claim if succeeds and result is some(best) { is_shortest_route(@links, from, to, best) }
+  claim if succeeds and result is none {
+    every rival: List<Int> { not is_route(@links, from, to, rival) }
   }
 
   @check_trip(from, to)
-  ways = @search(to, @mark_links([]))
-  prove every rival: List<Int> {
-    if is_route(@links, from, to, rival) { is_within(ways.arrivals, from, cost_of(@links, rival)) }
-  } by {
-    way_back_is_cheapest(@links, ways, to, from, to, rival, 0)
-  }
+  is_on_route = @mark_links([])
+  ways = @search(to, is_on_route)
+  proof way_back_is_shortest(ways, @links, is_on_route, from, to)
 
   arrival = try ways.arrivals[from]
-  checked_route(@links, from, to, ways.links_back(@links, from), arrival.length.cost)
+  Plan { links: ways.links_back(@links, from), cost: arrival.length.cost }
 }
 
 // Says what replaces each link of a shortest route, given in order from `from` to `to`.
@@ -70,11 +60,7 @@ pub fn Graph.assess_route(self, from: Int, to: Int, route: [Int]) -> Report
   }
 
   // A route with a loop that costs something is refused as not optimal.
-  claim if fails RouteError.revisits(_) {
-    every rival: List<Int> {
-      if is_route(@links, from, to, rival) { cost_of(@links, rival) >= cost_of(@links, route) }
-    }
-  }
+  claim if fails RouteError.revisits(_) { is_least_cost(@links, from, to, cost_of(@links, route)) }
 
   claim if succeeds {
     every finding in result.ranked { finding.has_full_range(@links, 0) }
@@ -87,8 +73,7 @@ pub fn Graph.assess_route(self, from: Int, to: Int, route: [Int]) -> Report
   }
 
   claim if fails NotOptimal(refusal) {
-    is_route(@links, from, to, refusal.cheaper.links)
-      and refusal.cheaper.cost == cost_of(@links, refusal.cheaper.links)
+    is_shortest_route(@links, from, to, refusal.cheaper)
       and refusal.cheaper.cost < cost_of(@links, route)
   }
 
@@ -96,18 +81,12 @@ pub fn Graph.assess_route(self, from: Int, to: Int, route: [Int]) -> Report
   stops = follow(@links, from, to, route)
   is_on_route = @mark_links(route)
   outward = @search(from, is_on_route)
+  proof way_there_is_shortest(outward, @links, is_on_route, from, to, route)
   cost = outward.length_to(to).cost
 
   // A route that repeats its links can cost more than an Int holds.
   if cost < route.sum(number => i128(@links[number].price)) {
-    best = outward.links_back(@links, to).reversed()
-    fail NotOptimal { cheaper: checked_route(@links, from, to, best, cost) }
-  }
-
-  prove every rival: List<Int> {
-    if is_route(@links, from, to, rival) { cost_of(@links, rival) >= cost_of(@links, route) }
-  } by {
-    way_there_is_cheapest(@links, outward, from, to, rival)
+    fail NotOptimal { cheaper: Plan { links: outward.links_back(@links, to).reversed(), cost } }
   }
 
   // A loop that has got this far is free. It's refused since its links have no gap to bridge.
@@ -170,7 +149,7 @@ fn follow(links: [Link], from: Int, to: Int, route: [Int]) -> List<Int> fails Ro
   stops
 }
 
-// Every route that the package hands out is walked first, which costs no more than building it.
+// Every detour that the package hands out is walked first, which costs no more than building it.
 fn checked_route(links: [Link], from: Int, to: Int, take route: List<Int>, cost: Int) -> Plan {
   claim result.links == old route and result.cost == cost
   claim is_route(links, from, to, result.links) and cost == cost_of(links, result.links)

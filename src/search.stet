@@ -27,49 +27,59 @@ data Visit { node: Int, length: Length }
 
 fn is_nearer(first: Visit, second: Visit) -> Bool { first.length < second.length }
 
-// No price may be negative.
 fn Graph.search(self, start: Int, is_on_route: [Bool]) -> Ways {
-  claim result.are_from(@links, start) and result.arrivals.size == @node_count
+  proved require @allows_trip(start, start) and is_on_route.size == @links.size
+  claim result.are_best(@links, is_on_route, start) and result.arrivals.size == @node_count
 
-  var arrivals = List<Arrival?>.filled(@node_count, none), queue = Heap<Visit>()
-  arrivals[start] = Arrival { length: Length {}, last_link: none }
+  var ways = Ways { arrivals: List.filled(@node_count, none) }, queue = Heap<Visit>()
+  ways.arrivals[start] = Arrival { length: Length {}, last_link: none }
   queue.push(Visit { node: start, length: Length {} }, is_nearer)
 
+  spec var frontier = Length {}
   while queue.pop(is_nearer) is some(visit) {
-    invariant arrivals.size == @node_count and is_within(arrivals, start, 0)
+    invariant ways.arrivals.size == @node_count and ways.are_sound(@links, is_on_route, start)
+    invariant is_heap(queue.items(), is_nearer)
+      and ways.have_frontier(@links, queue.items(), frontier)
     invariant every node in 0..@node_count {
-      is_queued(arrivals, queue.items(), node) or is_relaxed(arrivals, @links, node)
+      ways.is_queued(queue.items(), node) or ways.is_relaxed(@links, is_on_route, node)
     }
 
+    prove frontier.weight() <= visit.length.weight()
+    spec frontier = visit.length
+
     // A better way to this node was found after this visit was queued.
-    if arrivals[visit.node]?.length != visit.length { continue }
+    if ways.arrivals[visit.node]?.length != visit.length { continue }
 
     for at, number in @links_at[visit.node] {
-      invariant arrivals.size == @node_count and is_within(arrivals, start, 0)
+      invariant ways.arrivals.size == @node_count and ways.are_sound(@links, is_on_route, start)
+      invariant is_heap(queue.items(), is_nearer)
+        and ways.have_frontier(@links, queue.items(), frontier)
+      invariant ways.reach(visit.node) and ways.length(visit.node) == visit.length
       invariant every other in 0..@node_count {
-        is_queued(arrivals, queue.items(), other)
-          or is_relaxed(arrivals, @links, other)
-          or (other == visit.node and arrivals[other]?.length == visit.length)
+        other == visit.node
+          or ways.is_queued(queue.items(), other)
+          or ways.is_relaxed(@links, is_on_route, other)
       }
 
       invariant every done in @links_at[visit.node][..at] {
-        is_within(
-          arrivals,
-          @links[done].other_end(visit.node),
-          visit.length.cost + @links[done].price,
-        )
+        ways.is_link_relaxed(@links, is_on_route, visit.node, done)
       }
 
       link = @links[number]
       node = link.other_end(visit.node)
       length = visit.length.plus(link.price, is_on_route[number])
-      if arrivals[node] is some(known) and known.length <= length { continue }
-      arrivals[node] = Arrival { length, last_link: number }
+      prove length.weight() == visit.length.weight() + link_weight(@links, is_on_route, number)
+      if ways.arrivals[node] is some(known) and known.length <= length { continue }
+      spec before = ways
+      ways.arrivals[node] = Arrival { length, last_link: number }
+      proof improving_keeps_ways(
+        before, ways, @links, is_on_route, start, visit.node, number, length,
+      )
       queue.push(Visit { node, length }, is_nearer)
     }
   }
 
-  Ways { arrivals }
+  ways
 }
 
 fn Ways.length_to(self, node: Int) -> Length {
@@ -78,35 +88,17 @@ fn Ways.length_to(self, node: Int) -> Length {
 
 // The links that lead from a node back to the start. The node has to be one that was reached.
 fn Ways.links_back(self, links: [Link], from: Int) -> List<Int> {
+  claim if @lead_back(links) { result == @links_to(links, from).reversed() }
+
   var path = List<Int>(), node = from
   while @arrivals[node]?.last_link is some(number) {
+    invariant if @lead_back(links) {
+      @links_to(links, from) == @links_to(links, node) + path.reversed()
+    }
+
     path.push(number)
     node = links[number].other_end(node)
   }
 
   path
-}
-
-// Whether a node has been reached, for no more than this cost.
-spec fn is_within(arrivals: [Arrival?], node: Int, cost: Int) -> Bool {
-  arrivals.get(node) is some(some(arrival)) and arrival.length.cost <= cost
-}
-
-spec fn is_queued(arrivals: [Arrival?], queue: [Visit], node: Int) -> Bool {
-  arrivals.get(node) is some(some(arrival)) and queue.has(Visit { node, length: arrival.length })
-}
-
-// Whether none of a node's links gives a cheaper way to its other end.
-spec fn is_relaxed(arrivals: [Arrival?], links: [Link], node: Int) -> Bool {
-  some(some(arrival)) = arrivals.get(node) else return true
-  every link in links {
-    not link.touches(node)
-      or is_within(arrivals, link.other_end(node), arrival.length.cost + link.price)
-  }
-}
-
-// Whether the search from `start` has left nothing to improve.
-spec fn Ways.are_from(self, links: [Link], start: Int) -> Bool {
-  is_within(@arrivals, start, 0)
-    and every node in 0..@arrivals.size { is_relaxed(@arrivals, links, node) }
 }

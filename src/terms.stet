@@ -35,6 +35,19 @@ pub spec fn is_simple_route(links: [Link], from: Int, to: Int, plan: [Int]) -> B
   is_route(links, from, to, plan) and stops_of(links, from, plan).all_distinct(node => node)
 }
 
+// Whether no route between the two nodes costs less than this.
+pub spec fn is_least_cost(links: [Link], from: Int, to: Int, cost: Int) -> Bool {
+  every rival: List<Int> {
+    if is_route(links, from, to, rival) { cost <= cost_of(links, rival) }
+  }
+}
+
+pub spec fn is_shortest_route(links: [Link], from: Int, to: Int, plan: Plan) -> Bool {
+  is_simple_route(links, from, to, plan.links)
+    and plan.cost == cost_of(links, plan.links)
+    and is_least_cost(links, from, to, plan.cost)
+}
+
 // A spanning tree has one link fewer than there are nodes, and however the nodes are split into two
 // sides, one of its links joins them.
 pub spec fn Graph.is_spanning_tree(self, plan: [Int]) -> Bool {
