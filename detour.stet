@@ -9,10 +9,6 @@ import ./src/cuts {
 }
 
 part src/graphs, src/reports, src/search, src/routes, src/trees
-part src/terms
-part proofs/plans
-part proofs/search
-part proofs/routes
-part proofs/trees
-part proofs/mending
-part proofs/kruskal
+part src/terms, proofs/plans
+part proofs/search, proofs/following, proofs/routes
+part proofs/trees, proofs/mending, proofs/kruskal

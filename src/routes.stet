@@ -98,10 +98,7 @@ pub fn Graph.assess_route(self, from: Int, to: Int, route: [Int]) -> Report
     if not seen.add(stop) { fail RouteError.revisits(stop) }
   }
 
-  if not every place, stop in stops { outward.length_to(stop).on_route == place } {
-    panic("the search left a route that's strictly the shortest")
-  }
-
+  proof search_follows_route(outward, @links, is_on_route, from, to, route, stops)
   detours = Detours { links: @links, from, to, outward, homeward: @search(to, is_on_route) }
   findings = detours.findings(route, is_on_route, cost)
   spec searched = detours
