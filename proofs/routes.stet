@@ -59,85 +59,141 @@ proof fn below_on_route(parents: [Int], place: Int, cut: Int) {
   if place > cut { below_on_route(parents, place - 1, cut) }
 }
 
-spec fn Ways.known_length(self, node: Int) -> Length? {
-  if @reach(node) { @length(node) } else { none }
+// A node's place is the stop where the best way to it leaves the route.
+spec fn Detours.place(self, node: Int) -> Int { @outward.length(node).on_route }
+
+// A link's end that has the earlier place.
+spec fn Detours.near(self, number: Int) -> Int {
+  link = @links.get(number) else return 0
+  if @place(link.a) <= @place(link.b) { link.a } else { link.b }
 }
 
-// Whether there's an offer for going from `near` to `far` at this price, if that leads onward.
-spec fn Detours.is_step_offered(self, offers: [Offer], near: Int, far: Int, price: Int) -> Bool {
-  way_in = @outward.known_length(near) else return true
-  beyond = @outward.known_length(far) else return true
-  way_in.on_route >= beyond.on_route
-    or (@homeward.known_length(far) is some(way_out) and any offer in offers {
-      offer.a == way_in.on_route
-        and offer.b == beyond.on_route
-        and offer.cost == way_in.cost + price + way_out.cost
+spec fn Detours.far(self, number: Int) -> Int { across(@links, number, @near(number)) }
+
+// Whether a link that isn't the route's joins two places.
+spec fn Detours.is_bypass(self, number: Int) -> Bool {
+  0 <= number < @links.size
+    and @is_on_route.get(number) == false
+    and @outward.reach(@near(number))
+    and @outward.reach(@far(number))
+    and @place(@near(number)) < @place(@far(number))
+}
+
+// Whether it could be the bridge for the route's link at `at`.
+spec fn Detours.spans_gap(self, number: Int, at: Int) -> Bool {
+  @is_bypass(number) and @place(@near(number)) <= at < @place(@far(number))
+}
+
+// The cost and the effort of taking the best way to a link, and the best way on from it.
+spec fn Detours.cost_by(self, number: Int) -> Int {
+  @outward.length(@near(number)).cost
+    + price_of(@links, number)
+    + @homeward.length(@far(number)).cost
+}
+
+spec fn Detours.effort_by(self, number: Int) -> Int {
+  (@cost_by(number) << 66) + @off_route_by(number) + 1
+}
+
+spec fn Detours.off_route_by(self, number: Int) -> Int {
+  @outward.length(@near(number)).off_route + @homeward.length(@far(number)).off_route
+}
+
+spec fn Detours.is_offer(self, offer: Offer) -> Bool {
+  @is_bypass(offer.link)
+    and offer.a == @place(@near(offer.link))
+    and offer.b == @place(@far(offer.link))
+    and offer.cost == @cost_by(offer.link)
+    and offer.tie_break == @off_route_by(offer.link)
+}
+
+// Whether the finding has the best bridge for the route's link at `at`, and the lowest of those.
+spec fn Detours.is_finding(self, cost: Int, at: Int, finding: Finding) -> Bool {
+  finding.has_full_range(@links, 0)
+    and (if finding.fallback is :replaced(found) {
+      @spans_gap(found.bridge, at) and cost + found.extra_cost == @cost_by(found.bridge)
+    } else {
+      true
     })
+    and every number in 0..@links.size {
+      if @spans_gap(number, at) {
+        finding.fallback is :replaced(best)
+          and @cost_by(best.bridge) <= @cost_by(number)
+          and @effort_by(best.bridge) <= @effort_by(number)
+          and (best.bridge <= number or @effort_by(best.bridge) < @effort_by(number))
+      }
+    }
 }
 
-spec fn Detours.is_offered(self, offers: [Offer], link: Link) -> Bool {
-  @is_step_offered(offers, link.a, link.b, link.price)
-    and @is_step_offered(offers, link.b, link.a, link.price)
-}
-
-// Whether the finding's replacement costs no more than getting to a node for `spent`, and going on
-// by the best way to the end.
-spec fn Detours.is_no_worse(self, cost: Int, finding: Finding, node: Int, spent: Int) -> Bool {
-  finding.fallback is :replaced(found)
-    and @homeward.known_length(node) is some(way_out)
-    and cost + found.extra_cost <= spent + way_out.cost
-}
-
-// The same for a step from `near` to `far`, if that crosses the gap of the route's link at `at`.
-spec fn Detours.covers_step(
-  self,
-  cost: Int,
-  at: Int,
-  finding: Finding,
-  near: Int,
-  far: Int,
-  price: Int,
-) -> Bool {
-  way_in = @outward.known_length(near) else return true
-  beyond = @outward.known_length(far) else return true
-  not way_in.on_route <= at < beyond.on_route
-    or @is_no_worse(cost, finding, far, way_in.cost + price)
-}
-
-spec fn Detours.is_finding(
-  self,
-  is_on_route: [Bool],
-  cost: Int,
-  at: Int,
-  finding: Finding,
-) -> Bool {
-  finding.has_full_range(@links, 0) and every number, link in @links {
-    is_on_route.get(number) == true
-      or (@covers_step(cost, at, finding, link.a, link.b, link.price)
-        and @covers_step(cost, at, finding, link.b, link.a, link.price))
-  }
-}
-
-spec fn Detours.are_findings(
-  self,
-  route: [Int],
-  is_on_route: [Bool],
-  cost: Int,
-  findings: [Finding],
-) -> Bool {
+spec fn Detours.are_findings(self, route: [Int], cost: Int, findings: [Finding]) -> Bool {
   findings.size == route.size and every at, finding in findings {
-    finding.link == route[at] and @is_finding(is_on_route, cost, at, finding)
+    finding.link == route[at] and @is_finding(cost, at, finding)
   }
 }
 
 // What's known once a route has been accepted.
-spec fn Detours.follow(self, route: [Int], stops: [Int], is_on_route: [Bool]) -> Bool {
-  @outward.are_best(@links, is_on_route, @from)
-    and @homeward.are_best(@links, is_on_route, @to)
-    and are_stops(@links, @from, @to, route, stops)
-    and (every place, stop in stops { @outward.known_length(stop)?.on_route == place })
-    and is_on_route.size == @links.size
-    and every number in 0..@links.size { is_on_route[number] == route.has(number) }
+spec fn Detours.follow(self, route: [Int], stops: [Int]) -> Bool {
+  are_stops(@links, @from, @to, route, stops)
+    and marks_just(@links, @is_on_route, route)
+    and @outward.are_best(@links, @is_on_route, @from)
+    and @homeward.are_best(@links, @is_on_route, @to)
+    and @outward.follow(@links, route, stops)
+    and (every stop in stops { @homeward.reach(stop) })
+    and every at in 0..route.size {
+      @homeward.weight(stops[at]) > @homeward.weight(stops[at + 1])
+    }
+}
+
+proof fn searches_follow_route(detours: Detours, route: [Int], stops: [Int]) {
+  spec links = detours.links
+
+  require are_stops(links, detours.from, detours.to, route, stops)
+  require detours.outward.are_along(links, detours.is_on_route, route, stops)
+  require detours.homeward.are_best(links, detours.is_on_route, detours.to)
+  require detours.outward.length(detours.to).cost >= cost_of(links, route)
+
+  claim detours.follow(route, stops)
+
+  search_follows_route(
+    detours.outward, links, detours.is_on_route, detours.from, detours.to, route, stops,
+  )
+
+  // The way home from the start, turned round, is a route. So it's no cheaper than this one.
+  stops_make_route(links, detours.from, detours.to, route, stops)
+  route_reverses(links, detours.from, detours.to, route)
+  way_is_cheapest(
+    detours.homeward,
+    links,
+    detours.is_on_route,
+    detours.to,
+    detours.from,
+    route.reversed(),
+  )
+  way_back_is_shortest(detours.homeward, links, detours.is_on_route, detours.from, detours.to)
+  way = detours.homeward.links_to(links, detours.from).reversed()
+  way_is_cheapest(detours.outward, links, detours.is_on_route, detours.from, detours.to, way)
+
+  back = stops.reversed()
+  prove detours.homeward.are_along(links, detours.is_on_route, route.reversed(), back)
+  search_follows_route(
+    detours.homeward,
+    links,
+    detours.is_on_route,
+    detours.to,
+    detours.from,
+    route.reversed(),
+    back,
+  )
+  prove every at, stop in stops {
+    back[route.size - at] == stop and detours.homeward.reach(stop)
+  }
+
+  prove every at in 0..route.size {
+    detours.homeward.weight(stops[at]) > detours.homeward.weight(stops[at + 1])
+  } by {
+    prove back[route.size - at - 1] == stops[at + 1]
+      and route.reversed()[route.size - at - 1] == route[at]
+  }
 }
 
 // A rival that gets past the gap without the failed link has crossed it by some bridge. It paid at
@@ -147,31 +203,37 @@ proof fn gap_is_crossed(
   detours: Detours,
   route: [Int],
   stops: [Int],
-  is_on_route: [Bool],
   cost: Int,
   at: Int,
   finding: Finding,
   node: Int,
   rival: [Int],
 ) {
-  require detours.follow(route, stops, is_on_route), 0 <= at < route.size
-  require detours.is_finding(is_on_route, cost, at, finding)
-  require is_route(detours.links, detours.from, node, rival), not rival.has(route[at])
-  require detours.outward.known_length(node) is some(here) and here.on_route > at
-  claim detours.is_no_worse(cost, finding, node, cost_of(detours.links, rival))
+  spec links = detours.links
+
+  require detours.follow(route, stops), 0 <= at < route.size, detours.is_finding(cost, at, finding)
+  require is_route(links, detours.from, node, rival), not rival.has(route[at])
+  require detours.place(node) > at, detours.homeward.reach(node)
+
+  spec rest = detours.homeward.length(node)
+  claim finding.fallback is :replaced(found)
+    and detours.cost_by(found.bridge) <= cost_of(links, rival) + rest.cost
+    and detours.effort_by(found.bridge)
+      <= effort_of(links, detours.is_on_route, rival) + rest.effort()
+
   decreases rival.size
 
-  links = detours.links
   last = rival.last() else return
   before = across(links, last, node)
   so_far = rival[..rival.size - 1]
-  way_is_cheapest(detours.outward, links, is_on_route, detours.from, before, so_far)
-  if detours.outward.known_length(before) is some(there) and there.on_route > at {
-    gap_is_crossed(detours, route, stops, is_on_route, cost, at, finding, before, so_far)
-    prove detours.homeward.is_link_relaxed(links, is_on_route, node, last)
+  way_is_cheapest(detours.outward, links, detours.is_on_route, detours.from, before, so_far)
+  prove detours.homeward.is_link_relaxed(links, detours.is_on_route, node, last)
+  if detours.place(before) > at {
+    gap_is_crossed(detours, route, stops, cost, at, finding, before, so_far)
   } else {
     // This step crosses the gap, which no other link of the route does, so it's a bridge.
     prove not route.has(last)
+    prove detours.near(last) == before and detours.far(last) == node and detours.spans_gap(last, at)
   }
 }
 
@@ -179,17 +241,14 @@ proof fn route_report_is_right(
   detours: Detours,
   route: [Int],
   stops: [Int],
-  is_on_route: [Bool],
   findings: [Finding],
   report: Report,
 ) {
-  require detours.follow(route, stops, is_on_route),
-    is_route(detours.links, detours.from, detours.to, route)
-  require detours.are_findings(route, is_on_route, report.plan.cost, findings)
-  require detours.outward.known_length(detours.to)?.cost == report.plan.cost
-  require report.plan.links == route, report.plan.cost >= cost_of(detours.links, route)
+  require detours.follow(route, stops), is_route(detours.links, detours.from, detours.to, route)
+  require detours.are_findings(route, report.plan.cost, findings)
+  require detours.outward.length(detours.to).cost == report.plan.cost
+  require report.plan.links == route, report.plan.cost == cost_of(detours.links, route)
   require is_permutation(report.ranked, findings)
-  claim report.plan.cost == cost_of(detours.links, route)
   claim is_permutation(report.ranked.map(finding => finding.link), route)
   claim every finding in report.ranked { finding.has_full_range(detours.links, 0) }
   claim every rival: List<Int> {
@@ -206,12 +265,10 @@ proof fn route_report_is_right(
   prove every rival: List<Int> {
     if is_route(links, detours.from, detours.to, rival) { report.withstands(links, rival) }
   } by {
-    way_is_cheapest(detours.outward, links, is_on_route, detours.from, detours.to, rival)
+    way_is_cheapest(detours.outward, links, detours.is_on_route, detours.from, detours.to, rival)
     prove every at, finding in findings { finding.withstands(links, route, rival) } by {
       if not rival.has(finding.link) {
-        gap_is_crossed(
-          detours, route, stops, is_on_route, report.plan.cost, at, finding, detours.to, rival,
-        )
+        gap_is_crossed(detours, route, stops, report.plan.cost, at, finding, detours.to, rival)
       }
 
       range_is_safe(links, route, rival, finding, 0)

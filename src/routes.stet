@@ -98,13 +98,15 @@ pub fn Graph.assess_route(self, from: Int, to: Int, route: [Int]) -> Report
     if not seen.add(stop) { fail RouteError.revisits(stop) }
   }
 
-  proof search_follows_route(outward, @links, is_on_route, from, to, route, stops)
-  detours = Detours { links: @links, from, to, outward, homeward: @search(to, is_on_route) }
-  findings = detours.findings(route, is_on_route, cost)
+  homeward = @search(to, is_on_route)
+  detours = Detours { links: @links, from, to, is_on_route, outward, homeward }
+  proof searches_follow_route(detours, route, stops)
+
+  findings = detours.findings(route, cost)
   spec searched = detours
   spec unranked = findings
   report = Report.new(Plan { links: route, cost }, findings, :route(detours))
-  proof route_report_is_right(searched, route, stops, is_on_route, unranked, report)
+  proof route_report_is_right(searched, route, stops, unranked, report)
   report
 }
 
@@ -167,19 +169,26 @@ fn Ways.in_route_order(self, link: Link) -> (Int, Int) {
 
 // The searches from both ends of a route. A report keeps them, so that it can spell out a detour
 // when it's asked for one.
-data Detours { links: List<Link>, from: Int, to: Int, outward: Ways, homeward: Ways }
+data Detours {
+  links: List<Link>,
+  from: Int,
+  to: Int,
+  is_on_route: List<Bool>,
+  outward: Ways,
+  homeward: Ways,
+}
 
 // Returns a finding for each of the route's links, in the same order.
-fn Detours.findings(self, route: [Int], is_on_route: [Bool], cost: Int) -> List<Finding> {
-  claim @are_findings(route, is_on_route, cost, result)
+fn Detours.findings(self, route: [Int], cost: Int) -> List<Finding> {
+  claim @are_findings(route, cost, result)
 
   parents = List.filled_by(route.size + 1, place => max(place - 1, 0))
-  offers = @offers(is_on_route)
+  offers = @offers()
   spec offered = offers
   bridges = cheapest_crossings(parents, offers)
   var findings = List<Finding>()
   for at, link in route {
-    invariant @are_findings(route[..at], is_on_route, cost, findings)
+    invariant @are_findings(route[..at], cost, findings)
 
     replacement = bridges[at + 1].map(offer => Replacement {
       bridge: offer.link,
@@ -188,16 +197,14 @@ fn Detours.findings(self, route: [Int], is_on_route: [Bool], cost: Int) -> List<
 
     finding = Finding.new(link, @links[link].price, 0, replacement)
     prove every offer in offered {
-      if offer.a <= at < offer.b {
-        finding.fallback is :replaced(found) and cost + found.extra_cost <= offer.cost
-      }
+      crosses(parents, offer.a, offer.b, at + 1) == (offer.a <= at < offer.b)
     } by {
-      below_on_route(parents, offer.a, at + 1)
-
       // On a route, an offer crosses just the cuts between its two places.
+      below_on_route(parents, offer.a, at + 1)
       below_on_route(parents, offer.b, at + 1)
     }
 
+    prove @is_finding(cost, at, finding)
     findings.push(finding)
   }
 
@@ -206,15 +213,22 @@ fn Detours.findings(self, route: [Int], is_on_route: [Bool], cost: Int) -> List<
 
 // A node's place is the stop where the best way to it leaves the route. A link between two places
 // offers a detour round the part of the route that lies between them.
-fn Detours.offers(self, is_on_route: [Bool]) -> List<Offer> {
+fn Detours.offers(self) -> List<Offer> {
   claim are_in_link_order(result)
-  claim every number, link in @links {
-    is_on_route.get(number) == true or @is_offered(result, link)
+  claim every offer in result { @is_offer(offer) }
+  claim every number in 0..@links.size {
+    not @is_bypass(number) or any offer in result { offer.link == number }
   }
 
   var offers = List<Offer>()
   for number, link in @links {
-    if is_on_route[number] or @outward.arrivals[link.a] is none { continue }
+    invariant are_in_link_order(offers)
+    invariant every offer in offers { offer.link < number and @is_offer(offer) }
+    invariant every done in 0..number {
+      not @is_bypass(done) or any offer in offers { offer.link == done }
+    }
+
+    if @is_on_route[number] or @outward.arrivals[link.a] is none { continue }
     (near, far) = @outward.in_route_order(link)
     way_in = @outward.length_to(near)
     (a, b) = (way_in.on_route, @outward.length_to(far).on_route)
