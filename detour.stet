@@ -10,5 +10,5 @@ import ./src/cuts {
 
 part src/graphs, src/reports, src/search, src/routes, src/trees
 part src/terms, proofs/plans
-part proofs/search, proofs/following, proofs/routes
+part proofs/search, proofs/following, proofs/routes, proofs/detours
 part proofs/trees, proofs/mending, proofs/kruskal

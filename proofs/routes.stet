@@ -50,6 +50,17 @@ proof fn route_reverses(links: [Link], from: Int, to: Int, route: [Int]) {
   stops_make_route(links, to, from, route.reversed(), stops_of(links, from, route).reversed())
 }
 
+proof fn routes_join(links: [Link], from: Int, middle: Int, to: Int, first: [Int], second: [Int]) {
+  require is_route(links, from, middle, first), is_route(links, middle, to, second)
+  claim is_route(links, from, to, first + second)
+  decreases second.size
+
+  if second.last() is some(last) {
+    routes_join(links, from, middle, across(links, last, to), first, second[..second.size - 1])
+    prove (first + second)[..first.size + second.size - 1] == first + second[..second.size - 1]
+  }
+}
+
 proof fn below_on_route(parents: [Int], place: Int, cut: Int) {
   require every each in 1..parents.size { parents[each] == each - 1 }
   require 0 <= place < parents.size, cut >= 0

@@ -53,7 +53,7 @@ pub type Report {
 type PlanKind = tree | route(Detours)
 
 fn Report.new(take plan: Plan, take findings: List<Finding>, take kind: PlanKind) -> Report {
-  claim result.plan == old plan and is_ranked(result.ranked)
+  claim result.plan == old plan and result.kind == old kind and is_ranked(result.ranked)
   claim is_permutation(result.ranked, old findings)
 
   findings.sort_by(finding => finding.rank_key())

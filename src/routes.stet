@@ -67,6 +67,12 @@ pub fn Graph.assess_route(self, from: Int, to: Int, route: [Int]) -> Report
   }
 
   claim if succeeds {
+    every finding in result.ranked {
+      finding.has_detour(@links, from, to, route, result.links_without(finding))
+    }
+  }
+
+  claim if succeeds {
     every rival: List<Int> {
       if is_route(@links, from, to, rival) { result.withstands(@links, rival) }
     }
@@ -103,6 +109,7 @@ pub fn Graph.assess_route(self, from: Int, to: Int, route: [Int]) -> Report
   proof searches_follow_route(detours, route, stops)
 
   findings = detours.findings(route, cost)
+  proof detours_are_real(detours, route, stops, cost, findings)
   spec searched = detours
   spec unranked = findings
   report = Report.new(Plan { links: route, cost }, findings, :route(detours))

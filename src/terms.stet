@@ -131,6 +131,43 @@ pub spec fn Report.withstands(self, links: [Link], rival: [Int]) -> Bool {
     and every finding in @ranked { finding.withstands(links, @plan.links, rival) }
 }
 
+// The links of the plan that a report offers in place of a finding's link.
+pub spec fn Report.links_without(self, finding: Finding) -> [Int] {
+  :replaced(found) = finding.fallback else return []
+  match @kind {
+    :tree => mended(@plan.links, finding.link, found.bridge)
+    :route(detours) => detours.links_by(found.bridge)
+  }
+}
+
+pub spec fn count_new_links(route: [Int], other: [Int]) -> Int {
+  other.count(number => not route.has(number))
+}
+
+// Whether the detour, if the finding has a bridge, takes that bridge and not the failed link, at
+// exactly the extra cost. No such route that's as cheap has fewer new links.
+pub spec fn Finding.has_detour(
+  self,
+  links: [Link],
+  from: Int,
+  to: Int,
+  route: [Int],
+  detour: [Int],
+) -> Bool {
+  :replaced(found) = @fallback else return true
+  is_simple_route(links, from, to, detour)
+    and not detour.has(@link)
+    and detour.has(found.bridge)
+    and not route.has(found.bridge)
+    and cost_of(links, detour) == cost_of(links, route) + found.extra_cost
+    and every rival: List<Int> {
+      if is_route(links, from, to, rival) and not rival.has(@link) {
+        cost_of(links, rival) > cost_of(links, detour)
+          or count_new_links(route, rival) >= count_new_links(route, detour)
+      }
+    }
+}
+
 // A tree with the bridge in place of the link that failed.
 pub spec fn mended(tree: [Int], link: Int, bridge: Int) -> [Int] {
   tree.map(number => if number == link { bridge } else { number })
