@@ -11,6 +11,13 @@ spec fn Detours.links_by(self, bridge: Int) -> [Int] {
   @way_in(@near(bridge)) + [bridge] + @way_home(@far(bridge)).reversed()
 }
 
+spec fn Detours.can_take(self, bridge: Int) -> Bool {
+  @outward.lead_back(@links)
+    and @homeward.lead_back(@links)
+    and @is_bypass(bridge)
+    and @homeward.reach(@far(bridge))
+}
+
 // How much nearer a node is to the end than to the start. This rises with each of the route's
 // links, and never falls on a best way from the start, or on one to the end.
 spec fn Detours.progress(self, node: Int) -> Int { @outward.weight(node) - @homeward.weight(node) }
@@ -184,9 +191,12 @@ proof fn detour_is_real(
   require finding.link == route[at], finding.fallback is :replaced(found) and found.bridge == bridge
 
   claim finding.has_detour(links, detours.from, detours.to, route, detour)
+  claim detours.can_take(bridge)
 
   (is_on_route, from, to) = (detours.is_on_route, detours.from, detours.to)
   (near, far) = (detours.near(bridge), detours.far(bridge))
+  sound_ways_lead_back(detours.outward, links, is_on_route, from)
+  sound_ways_lead_back(detours.homeward, links, is_on_route, to)
   way_in_leaves_route(detours, route, stops, near)
   way_in_leaves_route(detours, route, stops, far)
   way_home_avoids(detours, route, stops, at, far)
@@ -235,25 +245,27 @@ proof fn detours_are_real(
   require cost == cost_of(detours.links, route)
   claim every finding in findings {
     if finding.fallback is :replaced(found) {
-      finding.has_detour(
-        detours.links,
-        detours.from,
-        detours.to,
-        route,
-        detours.links_by(found.bridge),
-      )
+      detours.can_take(found.bridge)
+        and finding.has_detour(
+          detours.links,
+          detours.from,
+          detours.to,
+          route,
+          detours.links_by(found.bridge),
+        )
     }
   }
 
   prove every at, finding in findings {
     if finding.fallback is :replaced(found) {
-      finding.has_detour(
-        detours.links,
-        detours.from,
-        detours.to,
-        route,
-        detours.links_by(found.bridge),
-      )
+      detours.can_take(found.bridge)
+        and finding.has_detour(
+          detours.links,
+          detours.from,
+          detours.to,
+          route,
+          detours.links_by(found.bridge),
+        )
     }
   } by {
     if finding.fallback is :replaced(found) {

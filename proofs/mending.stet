@@ -13,10 +13,13 @@ proof fn bridges_mend(
   require every number in rooted.links { is_in_tree.get(number) == true }
   require are_tree_findings(graph.links, rooted, is_in_tree, findings)
   claim graph.is_spanning_tree(tree)
+  claim findings.all_distinct(finding => finding.link)
+  claim is_permutation(findings.map(finding => finding.link), tree)
   claim every finding in findings { finding.mends(graph, tree) }
   claim every finding in findings { finding.has_lowest_bridge(graph, tree) }
 
   distinct_subset_is_permutation(rooted.links, tree)
+  prove findings.map(finding => finding.link) == rooted.links
   rejoined_tree_spans(graph, rooted, tree, 0, 0)
   prove every at, finding in findings { finding.mends(graph, tree) } by {
     prove is_tree_finding(graph.links, rooted, is_in_tree, at, finding)

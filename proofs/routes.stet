@@ -260,7 +260,6 @@ proof fn route_report_is_right(
   require detours.outward.length(detours.to).cost == report.plan.cost
   require report.plan.links == route, report.plan.cost == cost_of(detours.links, route)
   require is_permutation(report.ranked, findings)
-  claim is_permutation(report.ranked.map(finding => finding.link), route)
   claim every finding in report.ranked { finding.has_full_range(detours.links, 0) }
   claim every rival: List<Int> {
     if is_route(detours.links, detours.from, detours.to, rival) {

@@ -89,7 +89,6 @@ proof fn tree_report_is_right(
   require every finding in findings { not finding.is_saving() }
   require is_permutation(report.ranked, findings)
   require report.plan.links == tree, report.plan.cost == cost_of(graph.links, tree)
-  claim is_permutation(report.ranked.map(finding => finding.link), tree)
   claim every finding in report.ranked { finding.has_full_range(graph.links, none) }
   claim every rival: List<Int> {
     if graph.is_spanning_tree(rival) { report.withstands(graph.links, rival) }

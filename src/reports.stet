@@ -49,22 +49,49 @@ pub type Report {
   ranks: Map<Int, Int>,  // For each link of the plan, its index in `ranked`.
   kind: PlanKind,
 }
+  claim is_permutation(@ranked.map(finding => finding.link), @plan.links)
+  claim every rank, finding in @ranked { @ranks.get(finding.link) == rank }
+  claim every link, rank in @ranks { @ranked.get(rank)?.link == link }
+  claim every finding in @ranked { @kind.can_replace(finding) }
 
 type PlanKind = tree | route(Detours)
 
+// Whether there's all that `without` needs to spell out the finding's replacement.
+spec fn PlanKind.can_replace(self, finding: Finding) -> Bool {
+  :replaced(found) = finding.fallback else return true
+  :route(detours) = self else return true
+  detours.can_take(found.bridge)
+}
+
 fn Report.new(take plan: Plan, take findings: List<Finding>, take kind: PlanKind) -> Report {
+  proved require findings.all_distinct(finding => finding.link)
+  proved require is_permutation(findings.map(finding => finding.link), plan.links)
+  proved require every finding in findings { kind.can_replace(finding) }
   claim result.plan == old plan and result.kind == old kind and is_ranked(result.ranked)
   claim is_permutation(result.ranked, old findings)
 
   findings.sort_by(finding => finding.rank_key())
+  prove findings.all_distinct(finding => finding.link)
 
   var ranks = Map<Int, Int>()
-  for rank, finding in findings { ranks[finding.link] = rank }
+  for rank, finding in findings {
+    invariant every done in 0..rank { ranks.get(findings[done].link) == done }
+    invariant every link, done in ranks { findings.get(done)?.link == link }
+
+    ranks[finding.link] = rank
+  }
+
   Report { plan, ranked: findings, ranks, kind }
 }
 
 // Returns none if the link isn't one of the plan's.
-pub fn Report.finding(self, link: Int) -> Finding? { @ranked[try @ranks.get(link)] }
+pub fn Report.finding(self, link: Int) -> Finding? {
+  claim (result is none) == not @plan.links.has(link)
+  claim if result is some(finding) { finding.link == link and @ranked.has(finding) }
+  claim every finding in @ranked { finding.link != link or result == finding }
+
+  @ranked[try @ranks.get(link)]
+}
 
 // Returns the best plan that does without a link, or none if the link is indispensable. If the plan
 // doesn't use the link, that's the plan itself.
@@ -72,16 +99,24 @@ pub fn Report.finding(self, link: Int) -> Finding? { @ranked[try @ranks.get(link
 // It takes time in proportion to the plan that it returns. A report doesn't list them all, since
 // together they can be as large as the square of the graph.
 pub fn Report.without(self, link: Int) -> Plan? {
+  claim if not @plan.links.has(link) { result == @plan }
+  claim every finding in @ranked {
+    finding.link != link or match finding.fallback {
+      :indispensable => result is none
+      :replaced(found) => result is some(plan)
+        and plan.links == @links_without(finding)
+        and plan.cost == @plan.cost + found.extra_cost
+    }
+  }
+
   finding = @finding(link) else return @plan
   :replaced(replacement) = finding.fallback else return none
-  (bridge, cost) = (replacement.bridge, @plan.cost + replacement.extra_cost)
-  match @kind {
-    :tree => Plan {
-      links: @plan.links.map(number => if number == link { bridge } else { number }),
-      cost,
-    }
-    :route(detours) => detours.around(link, bridge, cost)
+  links = match @kind {
+    :tree => @plan.links.map(number => if number == link { replacement.bridge } else { number })
+    :route(detours) => detours.by_way_of(replacement.bridge)
   }
+
+  Plan { links, cost: @plan.cost + replacement.extra_cost }
 }
 
 // The refusal of a plan that isn't the best. `cheaper` is a best one, so it would be accepted.

@@ -110,6 +110,7 @@ pub fn Graph.assess_route(self, from: Int, to: Int, route: [Int]) -> Report
 
   findings = detours.findings(route, cost)
   proof detours_are_real(detours, route, stops, cost, findings)
+  prove findings.map(finding => finding.link) == route
   spec searched = detours
   spec unranked = findings
   report = Report.new(Plan { links: route, cost }, findings, :route(detours))
@@ -153,16 +154,6 @@ fn follow(links: [Link], from: Int, to: Int, route: [Int]) -> List<Int> fails Ro
 
   if node != to { fail :ends_at(node) }
   stops
-}
-
-// Every detour that the package hands out is walked first, which costs no more than building it.
-fn checked_route(links: [Link], from: Int, to: Int, take route: List<Int>, cost: Int) -> Plan {
-  claim result.links == old route and result.cost == cost
-  claim is_route(links, from, to, result.links) and cost == cost_of(links, result.links)
-
-  _ = follow(links, from, to, route) catch e { panic("a search gave a broken route: {e}") }
-  if route.sum(number => links[number].price) != cost { panic("a search gave a wrong cost") }
-  Plan { links: route, cost }
 }
 
 // A link's ends, beginning with the one whose way leaves the route sooner.
@@ -249,13 +240,11 @@ fn Detours.offers(self) -> List<Offer> {
   offers
 }
 
-fn Detours.around(self, failed: Int, bridge: Int, cost: Int) -> Plan {
-  claim is_route(@links, @from, @to, result.links) and not result.links.has(failed)
-  claim result.cost == cost and cost == cost_of(@links, result.links)
+fn Detours.by_way_of(self, bridge: Int) -> List<Int> {
+  proved require @can_take(bridge)
+  claim result == @links_by(bridge)
 
   (near, far) = @outward.in_route_order(@links[bridge])
   way_in = @outward.links_back(@links, near).reversed()
-  detour = way_in + [bridge] + @homeward.links_back(@links, far)
-  if detour.has(failed) { panic("a detour uses the link that failed") }
-  checked_route(@links, @from, @to, detour, cost)
+  way_in + [bridge] + @homeward.links_back(@links, far)
 }

@@ -88,13 +88,12 @@ fn Ways.length_to(self, node: Int) -> Length {
 
 // The links that lead from a node back to the start. The node has to be one that was reached.
 fn Ways.links_back(self, links: [Link], from: Int) -> List<Int> {
-  claim if @lead_back(links) { result == @links_to(links, from).reversed() }
+  proved require @lead_back(links) and @reach(from)
+  claim result == @links_to(links, from).reversed()
 
   var path = List<Int>(), node = from
   while @arrivals[node]?.last_link is some(number) {
-    invariant if @lead_back(links) {
-      @links_to(links, from) == @links_to(links, node) + path.reversed()
-    }
+    invariant @reach(node) and @links_to(links, from) == @links_to(links, node) + path.reversed()
 
     path.push(number)
     node = links[number].other_end(node)

@@ -66,6 +66,14 @@ pub fn Graph.assess_tree(self, tree: [Int]) -> Report fails TreeError | NotOptim
   }
 
   claim if succeeds {
+    every finding in result.ranked {
+      if finding.fallback is :replaced(found) {
+        result.links_without(finding) == mended(tree, finding.link, found.bridge)
+      }
+    }
+  }
+
+  claim if succeeds {
     every finding in result.ranked { finding.has_full_range(@links, none) }
   }
 
