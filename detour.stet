@@ -3,6 +3,8 @@
 
 pub module
 
+must terminate
+
 import graph { UnionFind }
 import ./src/cuts {
   Offer, are_in_link_order, cheapest_crossings, crosses, is_below, is_matched, is_rooted,

@@ -119,6 +119,17 @@ spec fn Ways.have_frontier(self, links: [Link], queue: [Visit], frontier: Length
     }
 }
 
+// Falls whenever a way is found or improved, which is the only time that a visit is queued.
+spec fn Ways.room_to_improve(self) -> Int {
+  claim result >= 0
+
+  @arrivals.sum(arrival => if arrival is some(known) {
+    max(known.length.weight(), 0)
+  } else {
+    1 << 200
+  })
+}
+
 proof fn improving_keeps_ways(
   before: Ways,
   after: Ways,
@@ -143,6 +154,7 @@ proof fn improving_keeps_ways(
   require after.arrivals == before.arrivals.with_item_at(to, Arrival { length, last_link: number })
 
   claim after.are_sound(links, is_on_route, start) and to != from
+  claim after.room_to_improve() < before.room_to_improve()
   claim after.have_frontier(links, [], before.length(from))
   claim every node in 0..after.arrivals.size {
     node == to

@@ -44,6 +44,9 @@ fn Graph.search(self, start: Int, is_on_route: [Bool]) -> Ways {
       ways.is_queued(queue.items(), node) or ways.is_relaxed(@links, is_on_route, node)
     }
 
+    decreases ways.room_to_improve() + queue.size
+
+    spec work_left = ways.room_to_improve() + queue.size
     prove frontier.weight() <= visit.length.weight()
     spec frontier = visit.length
 
@@ -54,6 +57,7 @@ fn Graph.search(self, start: Int, is_on_route: [Bool]) -> Ways {
       invariant ways.arrivals.size == @node_count and ways.are_sound(@links, is_on_route, start)
       invariant is_heap(queue.items(), is_nearer)
         and ways.have_frontier(@links, queue.items(), frontier)
+      invariant ways.room_to_improve() + queue.size <= work_left
       invariant ways.reach(visit.node) and ways.length(visit.node) == visit.length
       invariant every other in 0..@node_count {
         other == visit.node
@@ -94,6 +98,7 @@ fn Ways.links_back(self, links: [Link], from: Int) -> List<Int> {
   var path = List<Int>(), node = from
   while @arrivals[node]?.last_link is some(number) {
     invariant @reach(node) and @links_to(links, from) == @links_to(links, node) + path.reversed()
+    decreases max(@weight(node), 0)
 
     path.push(number)
     node = links[number].other_end(node)

@@ -205,8 +205,12 @@ fn Graph.root_tree(self, is_in_tree: [Bool]) -> RootedTree fails TreeError {
       not 0 <= place < parent or is_explored(@links, is_in_tree, places, other)
     }
 
+    decreases places.count_of(unplaced) + nodes.size - parent
+
     node = nodes[parent]
+    spec work_left = places.count_of(unplaced) + nodes.size
     for at, number in @links_at[node] {
+      invariant places.count_of(unplaced) + nodes.size == work_left
       invariant every other, place in places {
         not 0 <= place < parent or is_explored(@links, is_in_tree, places, other)
       }
