@@ -41,7 +41,7 @@ demo/main.stet is a longer program, which also shows price ranges, a tree and a 
 
 | Call | What it gives |
 |-|-|
-| `Graph(node_count, links)` | A graph. Parallel links, loops and free links are fine. It fails with a `GraphError` if a link ends outside the graph, or the prices are too large. |
+| `Graph(node_count, links)` | A graph. Parallel links, loops and free links are fine. It fails with a `GraphError` if a link ends outside the graph, the prices are too large, or there are more than 2^32 - 1 nodes. |
 | `graph.assess_route(from, to, links)` | The `Report` on a route, whose links are given in order. It fails with a `RouteError` if they aren't a route. |
 | `graph.assess_tree(links)` | The `Report` on a spanning tree, whose links may be in any order. It fails with a `TreeError` if they aren't one. |
 | `graph.shortest_route(from, to)`, `graph.cheapest_tree()` | A best `Plan { links, cost }` to assess, or none if there isn't one. |

@@ -5,6 +5,9 @@ part of detour
 // that the cost of going somewhere and coming back still fits in one.
 pub const max_total_price = (1 << 62) - 1
 
+// The most that std's Set, Map and UnionFind can hold, which is also more than most machines can.
+pub const max_node_count = (1 << 32) - 1
+
 // Joins nodes a and b, in both directions.
 pub data Link { a: Int, b: Int, price: Int }
 
@@ -14,6 +17,7 @@ pub type Graph {
   pub readonly links: List<Link>,
   links_at: List<List<Int>>,  // For each node, the numbers of the links that touch it.
 }
+  claim @node_count <= max_node_count and total_price(@links) <= max_total_price
   claim every link in @links { 0 <= link.a < @node_count and 0 <= link.b < @node_count }
   claim @links_at.size == @node_count and lists_links(@links_at, @links, @links.size)
 
@@ -35,23 +39,29 @@ spec fn lists_links(links_at: [List<Int>], links: [Link], count: Int) -> Bool {
 // links are in the order that they're traveled.
 pub data Plan { links: List<Int>, cost: Int }
 
-pub type GraphError = dangling_link(Int) | prices_too_large
+pub type GraphError = dangling_link(Int) | prices_too_large | too_many_nodes
 
 GraphError is Shown {
   fn text(self) -> Text {
     match self {
       :dangling_link(link) => "link {link} ends at a node that isn't in the graph"
       :prices_too_large => "the prices, without their signs, add up to more than {max_total_price}"
+      :too_many_nodes => "the graph has more than {max_node_count} nodes"
     }
   }
 }
 
 // Several links may join the same two nodes, and a link may join a node to itself.
 pub fn Graph.new(node_count: Size, take links: List<Link>) -> Graph fails GraphError {
+  claim succeeds
+    == (node_count <= max_node_count
+      and total_price(old links) <= max_total_price
+      and every link in old links { 0 <= link.a < node_count and 0 <= link.b < node_count })
   claim if succeeds {
     result.node_count == node_count and result.links == old links
   }
 
+  if node_count > max_node_count { fail :too_many_nodes }
   if links.sum(link => i128(link.price).abs()) > max_total_price { fail :prices_too_large }
 
   var links_at = List.filled(node_count, List<Int>())

@@ -3,6 +3,9 @@ part of detour
 
 pub spec fn price_of(links: [Link], number: Int) -> Int { links.get(number)?.price else 0 }
 
+// The sum of all the prices, without their signs.
+pub spec fn total_price(links: [Link]) -> Int { links.sum(link => max(link.price, -link.price)) }
+
 pub spec fn cost_of(links: [Link], plan: [Int]) -> Int {
   plan.sum(number => price_of(links, number))
 }

@@ -1,4 +1,4 @@
-import detour { Graph, Link, max_total_price }
+import detour { Graph, Link, max_node_count, max_total_price }
 
 test "a link has to end at nodes of the graph" {
   good = Link { a: 0, b: 1, price: 1 }
@@ -21,4 +21,8 @@ test "prices may add up to the limit, and no further" {
   expect parallel_links([max_total_price - 1, -1]) succeeds
   expect parallel_links([max_total_price, -1]) fails :prices_too_large
   expect parallel_links([Int.min_value(), Int.max_value()]) fails :prices_too_large
+}
+
+test "a graph with too many nodes is refused before any room is made for them" {
+  expect Graph(each(max_node_count + 1, 1 << 56), []) fails :too_many_nodes
 }
