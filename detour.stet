@@ -3,6 +3,7 @@
 
 pub module
 
+must not panic
 must terminate
 
 import graph { UnionFind }
@@ -11,6 +12,6 @@ import ./src/cuts {
 }
 
 part src/graphs, src/reports, src/search, src/routes, src/trees
-part src/terms, proofs/plans
+part src/terms, proofs/plans, proofs/limits
 part proofs/search, proofs/following, proofs/routes, proofs/detours
 part proofs/trees, proofs/mending, proofs/kruskal

@@ -78,7 +78,8 @@ spec fn Merges.are_sound(self, graph: Graph, tree: [Int], done: [Int]) -> Bool {
     and @are_joined(graph.links, tree)
     and @floors.sum() == cost_of(graph.links, tree)
     and @count() == tree.size
-    and (every number in tree { 0 <= number < graph.links.size })
+    and tree.all_distinct(number => number)
+    and (every number in tree { done.has(number) })
     and every number in done {
       graph.links.get(number) is some(link) and @root(link.a) == @root(link.b)
     }

@@ -12,7 +12,7 @@ proof fn bridges_mend(
   require every number in 0..is_in_tree.size { is_in_tree[number] == tree.has(number) }
   require every number in rooted.links { is_in_tree.get(number) == true }
   require are_tree_findings(graph.links, rooted, is_in_tree, findings)
-  claim graph.is_spanning_tree(tree)
+  claim graph.is_spanning_tree(tree) and tree.all_distinct(number => number)
   claim findings.all_distinct(finding => finding.link)
   claim is_permutation(findings.map(finding => finding.link), tree)
   claim every finding in findings { finding.mends(graph, tree) }

@@ -50,7 +50,10 @@ pub spec fn is_matched(parents: [Int], best: [Offer?], offer: Offer, cut: Int) -
 // Each offer, cheapest first, takes the open cuts on the tree's path between its ends. It jumps
 // over those that are taken, so no cut is taken twice.
 pub fn cheapest_crossings(parents: [Int], take offers: List<Offer>) -> List<Offer?> {
-  require every offer in offers { 0 <= offer.a < parents.size and 0 <= offer.b < parents.size }
+  proved require every offer in offers {
+    0 <= offer.a < parents.size and 0 <= offer.b < parents.size
+  }
+
   proved require is_rooted(parents) and are_in_link_order(offers)
   claim result.size == parents.size
   claim every cut in 1..parents.size {

@@ -23,6 +23,8 @@ pub data Finding { link: Int, fallback: Fallback, prices: PriceRange }
 
 // A link's price can rise by as much as it would cost to do without it.
 fn Finding.new(link: Int, price: Int, lowest: Int?, replacement: Replacement?) -> Finding {
+  proved require if replacement is some(found) { fits(price + found.extra_cost) }
+
   Finding {
     link,
     fallback: if replacement is some(found) { :replaced(found) } else { :indispensable },
@@ -52,21 +54,23 @@ pub type Report {
   claim is_permutation(@ranked.map(finding => finding.link), @plan.links)
   claim every rank, finding in @ranked { @ranks.get(finding.link) == rank }
   claim every link, rank in @ranks { @ranked.get(rank)?.link == link }
-  claim every finding in @ranked { @kind.can_replace(finding) }
+  claim every finding in @ranked { @kind.can_replace(@plan.cost, finding) }
 
 type PlanKind = tree | route(Detours)
 
 // Whether there's all that `without` needs to spell out the finding's replacement.
-spec fn PlanKind.can_replace(self, finding: Finding) -> Bool {
+spec fn PlanKind.can_replace(self, cost: Int, finding: Finding) -> Bool {
   :replaced(found) = finding.fallback else return true
-  :route(detours) = self else return true
-  detours.can_take(found.bridge)
+  fits(cost + found.extra_cost) and match self {
+    :tree => true
+    :route(detours) => detours.can_take(found.bridge)
+  }
 }
 
 fn Report.new(take plan: Plan, take findings: List<Finding>, take kind: PlanKind) -> Report {
   proved require findings.all_distinct(finding => finding.link)
   proved require is_permutation(findings.map(finding => finding.link), plan.links)
-  proved require every finding in findings { kind.can_replace(finding) }
+  proved require every finding in findings { kind.can_replace(plan.cost, finding) }
   claim result.plan == old plan and result.kind == old kind and is_ranked(result.ranked)
   claim is_permutation(result.ranked, old findings)
 

@@ -108,6 +108,7 @@ pub fn Graph.assess_route(self, from: Int, to: Int, route: [Int]) -> Report
   detours = Detours { links: @links, from, to, is_on_route, outward, homeward }
   proof searches_follow_route(detours, route, stops)
 
+  proof offers_fit(detours, route, stops)
   findings = detours.findings(route, cost)
   proof detours_are_real(detours, route, stops, cost, findings)
   prove findings.map(finding => finding.link) == route
@@ -158,6 +159,8 @@ fn follow(links: [Link], from: Int, to: Int, route: [Int]) -> List<Int> fails Ro
 
 // A link's ends, beginning with the one whose way leaves the route sooner.
 fn Ways.in_route_order(self, link: Link) -> (Int, Int) {
+  proved require @reach(link.a) and @reach(link.b)
+
   if @length_to(link.a).on_route <= @length_to(link.b).on_route {
     (link.a, link.b)
   } else {
@@ -178,7 +181,15 @@ data Detours {
 
 // Returns a finding for each of the route's links, in the same order.
 fn Detours.findings(self, route: [Int], cost: Int) -> List<Finding> {
+  proved require @fit(route.size) and cost >= 0
+  proved require every number in route {
+    0 <= number < @links.size and price_of(@links, number) <= cost
+  }
+
   claim @are_findings(route, cost, result)
+  claim every finding in result {
+    if finding.fallback is :replaced(found) { fits(cost + found.extra_cost) }
+  }
 
   parents = List.filled_by(route.size + 1, place => max(place - 1, 0))
   offers = @offers()
@@ -212,6 +223,7 @@ fn Detours.findings(self, route: [Int], cost: Int) -> List<Finding> {
 // A node's place is the stop where the best way to it leaves the route. A link between two places
 // offers a detour round the part of the route that lies between them.
 fn Detours.offers(self) -> List<Offer> {
+  proved require @fit(Int.max_value())
   claim are_in_link_order(result)
   claim every offer in result { @is_offer(offer) }
   claim every number in 0..@links.size {

@@ -10,6 +10,8 @@ data Length { cost: Int = 0, off_route: Int = 0, on_route: Int = 0 }
 Length is Ordered
 
 fn Length.plus(self, price: Int, is_on_route: Bool) -> Length {
+  proved require fits(@cost + price) and fits(@off_route + 1) and fits(@on_route + 1)
+
   Length {
     cost: @cost + price,
     off_route: @off_route + Int(not is_on_route),
@@ -71,6 +73,8 @@ fn Graph.search(self, start: Int, is_on_route: [Bool]) -> Ways {
 
       link = @links[number]
       node = link.other_end(visit.node)
+      proof way_fits(ways, @links, is_on_route, start, visit.node)
+      proof price_fits(@links, number)
       length = visit.length.plus(link.price, is_on_route[number])
       prove length.weight() == visit.length.weight() + link_weight(@links, is_on_route, number)
       if ways.arrivals[node] is some(known) and known.length <= length { continue }
@@ -87,6 +91,8 @@ fn Graph.search(self, start: Int, is_on_route: [Bool]) -> Ways {
 }
 
 fn Ways.length_to(self, node: Int) -> Length {
+  proved require @reach(node)
+
   @arrivals[node]?.length else panic("the node is connected to the start")
 }
 

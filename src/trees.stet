@@ -39,6 +39,10 @@ pub fn Graph.cheapest_tree(self) -> Plan? {
     }
 
     proof merging_goes_on(self, merges, tree.links, by_price[..at], number)
+    proof if merges.root(link.a) != merges.root(link.b) {
+      distinct_links_fit(@links, tree.links + [number])
+    }
+
     spec merges = merges.after(link)
     if pieces.union(link.a, link.b) {
       tree.links.push(number)
@@ -99,7 +103,10 @@ pub fn Graph.assess_tree(self, tree: [Int]) -> Report fails TreeError | NotOptim
     fail NotOptimal { cheaper: @cheapest_tree() else panic("a graph with a tree is connected") }
   }
 
-  plan = Plan { links: tree, cost: tree.sum(number => @links[number].price) }
+  proof mended_costs_fit(self, tree, findings)
+
+  // Summed in an i128, so that only the total has to be shown to fit.
+  plan = Plan { links: tree, cost: Int(tree.sum(number => i128(@links[number].price))) }
   spec unranked = findings
   report = Report.new(plan, findings, :tree)
   proof tree_report_is_right(self, tree, rooted, is_in_tree, unranked, report)
@@ -118,6 +125,8 @@ fn Graph.tree_findings(self, rooted: RootedTree, is_in_tree: [Bool]) -> List<Fin
     invariant findings.size == at
 
     price = @links[link].price
+    proof price_fits(@links, link)
+    proof if bridges[at + 1] is some(offer) { price_fits(@links, offer.link) }
     replacement = bridges[at + 1].map(offer => Replacement {
       bridge: offer.link,
       extra_cost: offer.cost - price,
@@ -177,6 +186,7 @@ const unplaced = -1
 
 // Numbers the nodes breadth first, along the marked links. A link that closes a cycle is left out.
 fn Graph.root_tree(self, is_in_tree: [Bool]) -> RootedTree fails TreeError {
+  proved require is_in_tree.size == @links.size
   claim if fails {
     every plan: List<Int> {
       if every number in plan { is_in_tree.get(number) == true } { not @is_spanning_tree(plan) }
@@ -243,6 +253,7 @@ fn Graph.root_tree(self, is_in_tree: [Bool]) -> RootedTree fails TreeError {
 
 // Each link outside the tree offers to stand in, at its own price.
 fn Graph.tree_offers(self, rooted: RootedTree, is_in_tree: [Bool]) -> List<Offer> {
+  proved require rooted.places.size == @node_count and is_in_tree.size == @links.size
   claim are_in_link_order(result)
   claim every offer in result {
     is_in_tree.get(offer.link) == false and is_tree_offer(@links, rooted.places, offer)
