@@ -10,17 +10,66 @@ proof fn repricing(links: [Link], plan: [Int], link: Int, price: Int) {
 }
 
 // A rival that has the link gains as much from a new price as the plan does, and one without it
-// is behind by the extra cost.
+// is behind by the extra cost. One that repeats the link can gain no more than the repeats cost it.
 proof fn range_is_safe(links: [Link], plan: [Int], rival: [Int], finding: Finding, lowest: Int?) {
-  require plan.count_of(finding.link) == 1, cost_of(links, rival) >= cost_of(links, plan)
+  spec link = finding.link
+  spec repeats = rival.count_of(link) - 1
+
+  require plan.count_of(link) == 1, cost_of(links, rival) >= cost_of(links, plan)
+  require repeats <= 0
+    or (lowest == 0
+      and cost_of(links, rival) >= cost_of(links, plan) + repeats * price_of(links, link))
   require finding.bounds(links, plan, rival), finding.has_full_range(links, lowest)
+
   claim finding.withstands(links, plan, rival)
 
-  link = finding.link
   prove every price: Int {
-    if finding.prices.has(price) and rival.count_of(link) <= 1 {
+    if finding.prices.has(price) {
       cost_at(links, rival, link, price) >= cost_at(links, plan, link, price)
     }
+  } by {
+    repricing(links, rival, link, price)
+    repricing(links, plan, link, price)
+    prove repeats <= 0 or repeats * price >= 0
+  }
+}
+
+// Above a link's range, its replacement is the cheaper plan.
+proof fn ranges_are_widest(links: [Link], report: Report, lowest: Int?) {
+  spec plan = report.plan.links
+
+  require every finding in report.ranked {
+    finding.has_full_range(links, lowest)
+      and if finding.fallback is :replaced(found) {
+        not report.links_without(finding).has(finding.link)
+          and cost_of(links, report.links_without(finding))
+            == cost_of(links, plan) + found.extra_cost
+      } else {
+        true
+      }
+  }
+
+  require plan.all_distinct(number => number)
+
+  claim every finding in report.ranked {
+    finding.loses_above_range(links, plan, report.links_without(finding))
+  }
+
+  prove every finding in report.ranked {
+    every price: Int {
+      cost_at(links, report.links_without(finding), finding.link, price)
+            - cost_at(links, plan, finding.link, price)
+          == cost_of(links, report.links_without(finding))
+            - cost_of(links, plan)
+            - price
+            + price_of(links, finding.link)
+        or finding.fallback is :indispensable
+    }
+  } by {
+    prove plan.has(finding.link)
+    if plan.find(finding.link) is some(at) { distinct_count(plan, at) }
+    repricing(links, report.links_without(finding), finding.link, price)
+    repricing(links, plan, finding.link, price)
   }
 }
 

@@ -279,6 +279,11 @@ proof fn route_report_is_right(
     prove every at, finding in findings { finding.withstands(links, route, rival) } by {
       if not rival.has(finding.link) {
         gap_is_crossed(detours, route, stops, report.plan.cost, at, finding, detours.to, rival)
+      } else {
+        repeats_are_wasted(
+          detours.outward, links, detours.is_on_route, detours.from, detours.to, rival,
+          finding.link,
+        )
       }
 
       range_is_safe(links, route, rival, finding, 0)

@@ -280,3 +280,36 @@ proof fn way_back_is_shortest(ways: Ways, links: [Link], is_on_route: [Bool], fr
     way_is_cheapest(ways, links, is_on_route, to, from, rival.reversed())
   }
 }
+
+// A rival that takes a link again could have kept to either end of it for less.
+proof fn repeats_are_wasted(
+  ways: Ways,
+  links: [Link],
+  is_on_route: [Bool],
+  start: Int,
+  node: Int,
+  rival: [Int],
+  link: Int,
+) {
+  require ways.are_best(links, is_on_route, start),
+    is_route(links, start, node, rival),
+    rival.has(link)
+
+  spec needed = cost_of(links, rival) - (rival.count_of(link) - 1) * price_of(links, link)
+  claim ways.length(node).cost <= needed
+  claim links.get(link) is some(ends)
+    and ways.length(ends.a).cost <= needed
+    and ways.length(ends.b).cost <= needed
+
+  decreases rival.size
+
+  last = rival.last() else return
+  before = across(links, last, node)
+  so_far = rival[..rival.size - 1]
+  way_is_cheapest(ways, links, is_on_route, start, before, so_far)
+  prove ways.is_link_relaxed(links, is_on_route, before, last)
+  prove rival.count_of(link) == so_far.count_of(link) + Int(last == link)
+  if so_far.has(link) {
+    repeats_are_wasted(ways, links, is_on_route, start, before, so_far, link)
+  }
+}

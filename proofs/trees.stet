@@ -103,6 +103,7 @@ proof fn tree_report_is_right(
     no_tree_is_missed(graph, rooted, is_in_tree, findings, rival)
     prove every at, finding in findings { finding.withstands(links, tree, rival) } by {
       distinct_count(rooted.links, at)
+      tree_has_no_repeat(graph, rival, finding.link)
       range_is_safe(links, tree, rival, finding, none)
     }
   }
@@ -283,4 +284,43 @@ spec fn cheapest_to_leaf(links: [Link], places: [Int], plan: [Int], leaf: Int) -
   best = cheapest_to_leaf(links, places, plan[..plan.size - 1], leaf)
   is_better = best == -1 or price_of(links, last) < price_of(links, plan[best])
   if joins_leaf(links, places, last, leaf) and is_better { plan.size - 1 } else { best }
+}
+
+// It takes a link to join each place after the first. As in floors_add_up, one that reaches the
+// last place is shrunk to a point.
+proof fn places_need_links(graph: Graph, tree: [Int], places: [Int], leaf: Int, left: [Int]) {
+  require graph.is_spanning_tree(tree), places.size == graph.node_count
+  require every place in places { 0 <= place <= leaf }
+  require every place in 1..=leaf { places.has(place) and places.has(0) }
+  require every number in tree {
+    left.has(number) or place_a(graph.links, places, number) == place_b(graph.links, places, number)
+  }
+
+  claim left.size >= leaf
+  decreases max(leaf, 0)
+
+  if leaf <= 0 { return }
+  links = graph.links
+  leaf_is_reached(graph, tree, places, leaf)
+  at = cheapest_to_leaf(links, places, left, leaf)
+  neighbor = place_a(links, places, left[at]) + place_b(links, places, left[at]) - leaf
+  prove 0 <= neighbor < leaf
+  merged = places.map(place => if place == leaf { neighbor } else { place })
+  rest = left.without(at)
+  prove every number in left { number == left[at] or rest.has(number) }
+  places_need_links(graph, tree, merged, leaf - 1, rest)
+}
+
+proof fn tree_has_no_repeat(graph: Graph, tree: [Int], link: Int) {
+  require graph.is_spanning_tree(tree)
+  claim tree.count_of(link) <= 1
+
+  if tree.count_of(link) <= 1 { return }
+  at = tree.find(link) else return
+  rest = tree.without(at)
+  prove rest.count_of(link) >= 1
+  prove every number in tree { rest.has(number) }
+  nodes = range_list(0, graph.node_count)
+  prove every node in 0..graph.node_count { nodes[node] == node and nodes.has(node) }
+  places_need_links(graph, tree, nodes, graph.node_count - 1, rest)
 }

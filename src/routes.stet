@@ -69,6 +69,7 @@ pub fn Graph.assess_route(self, from: Int, to: Int, route: [Int]) -> Report
   claim if succeeds {
     every finding in result.ranked {
       finding.has_detour(@links, from, to, route, result.links_without(finding))
+        and finding.loses_above_range(@links, route, result.links_without(finding))
     }
   }
 
@@ -116,6 +117,7 @@ pub fn Graph.assess_route(self, from: Int, to: Int, route: [Int]) -> Report
   spec unranked = findings
   report = Report.new(Plan { links: route, cost }, findings, :route(detours))
   proof route_report_is_right(searched, route, stops, unranked, report)
+  proof ranges_are_widest(@links, report, 0)
   report
 }
 

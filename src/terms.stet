@@ -79,7 +79,7 @@ pub spec fn cost_at(links: [Link], plan: [Int], link: Int, price: Int) -> Int {
 // Whether a rival plan fails to show that a finding is too gloomy or its range too wide.
 pub spec fn Finding.withstands(self, links: [Link], plan: [Int], rival: [Int]) -> Bool {
   @bounds(links, plan, rival) and every price: Int {
-    if @prices.has(price) and rival.count_of(@link) <= 1 {
+    if @prices.has(price) {
       cost_at(links, rival, @link, price) >= cost_at(links, plan, @link, price)
     }
   }
@@ -100,6 +100,16 @@ pub spec fn Finding.has_full_range(self, links: [Link], lowest: Int?) -> Bool {
     :indispensable => @prices.highest is none
     :replaced(found) =>
       @prices.highest is some(highest) and highest == price_of(links, @link) + found.extra_cost
+  }
+}
+
+// Whether, at every price above the range, another plan is cheaper.
+pub spec fn Finding.loses_above_range(self, links: [Link], plan: [Int], instead: [Int]) -> Bool {
+  highest = @prices.highest else return true
+  every price: Int {
+    if price > highest {
+      cost_at(links, instead, @link, price) < cost_at(links, plan, @link, price)
+    }
   }
 }
 

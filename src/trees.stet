@@ -73,6 +73,7 @@ pub fn Graph.assess_tree(self, tree: [Int]) -> Report fails TreeError | NotOptim
     every finding in result.ranked {
       if finding.fallback is :replaced(found) {
         result.links_without(finding) == mended(tree, finding.link, found.bridge)
+          and finding.loses_above_range(@links, tree, result.links_without(finding))
       }
     }
   }
@@ -110,6 +111,7 @@ pub fn Graph.assess_tree(self, tree: [Int]) -> Report fails TreeError | NotOptim
   spec unranked = findings
   report = Report.new(plan, findings, :tree)
   proof tree_report_is_right(self, tree, rooted, is_in_tree, unranked, report)
+  proof ranges_are_widest(@links, report, none)
   report
 }
 
