@@ -1,7 +1,7 @@
 // Why no cost or count overflows, and no index is out of range.
 part of detour
 
-spec fn fits(number: Int) -> Bool { Int.min_value() <= number <= Int.max_value() }
+spec fn fits(number: Int) -> Bool { -(1 << 63) <= number < 1 << 63 }
 
 // A plan that has no link twice costs no more than all the links do, so its cost fits in an Int.
 proof fn distinct_links_fit(links: [Link], plan: [Int]) {

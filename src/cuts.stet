@@ -117,6 +117,7 @@ spec fn jumps_are_sound(parents: [Int], best: [Offer?], jumps: [Int]) -> Bool {
 fn take_open_cuts(parents: [Int], offer: Offer, edit best: [Offer?], edit jumps: [Int]) {
   proved require 0 <= offer.a < parents.size and 0 <= offer.b < parents.size
   proved require is_rooted(parents) and jumps_are_sound(parents, best, jumps)
+  claim terminates
   claim jumps_are_sound(parents, best, jumps)
   claim every cut in 1..parents.size {
     best[cut]

@@ -24,7 +24,7 @@ pub type Graph {
 // Whether each node's list has just the links that touch it, among the first `count`.
 spec fn lists_links(links_at: [List<Int>], links: [Link], count: Int) -> Bool {
   (every node, numbers in links_at {
-    every number in numbers { 0 <= number < links.size and links[number].touches(node) }
+    every number in numbers { is_end(links, number, node) }
   })
     and every number, link in links {
       number >= count

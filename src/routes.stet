@@ -225,7 +225,7 @@ fn Detours.findings(self, route: [Int], cost: Int) -> List<Finding> {
 // A node's place is the stop where the best way to it leaves the route. A link between two places
 // offers a detour round the part of the route that lies between them.
 fn Detours.offers(self) -> List<Offer> {
-  proved require @fit(Int.max_value())
+  proved require @fit(1 << 63)
   claim are_in_link_order(result)
   claim every offer in result { @is_offer(offer) }
   claim every number in 0..@links.size {

@@ -31,6 +31,7 @@ fn is_nearer(first: Visit, second: Visit) -> Bool { first.length < second.length
 
 fn Graph.search(self, start: Int, is_on_route: [Bool]) -> Ways {
   proved require @allows_trip(start, start) and is_on_route.size == @links.size
+  claim terminates
   claim result.are_best(@links, is_on_route, start) and result.arrivals.size == @node_count
 
   var ways = Ways { arrivals: List.filled(@node_count, none) }, queue = Heap<Visit>()
@@ -99,6 +100,7 @@ fn Ways.length_to(self, node: Int) -> Length {
 // The links that lead from a node back to the start. The node has to be one that was reached.
 fn Ways.links_back(self, links: [Link], from: Int) -> List<Int> {
   proved require @lead_back(links) and @reach(from)
+  claim terminates
   claim result == @links_to(links, from).reversed()
 
   var path = List<Int>(), node = from

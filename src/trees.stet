@@ -177,10 +177,10 @@ spec fn are_inverse(places: [Int], nodes: [Int]) -> Bool {
 
 // Whether each marked link at a node leads to one that has a place.
 spec fn is_explored(links: [Link], is_in_tree: [Bool], places: [Int], node: Int) -> Bool {
-  every number, link in links {
+  every number in 0..links.size {
     is_in_tree.get(number) != true
-      or not link.touches(node)
-      or (places.get(link.other_end(node)) is some(place) and place != unplaced)
+      or not is_end(links, number, node)
+      or (places.get(across(links, number, node)) is some(place) and place != unplaced)
   }
 }
 
@@ -189,6 +189,7 @@ const unplaced = -1
 // Numbers the nodes breadth first, along the marked links. A link that closes a cycle is left out.
 fn Graph.root_tree(self, is_in_tree: [Bool]) -> RootedTree fails TreeError {
   proved require is_in_tree.size == @links.size
+  claim terminates
   claim if fails {
     every plan: List<Int> {
       if every number in plan { is_in_tree.get(number) == true } { not @is_spanning_tree(plan) }
