@@ -171,3 +171,41 @@ test "a route's bridge is the lowest link where a best detour crosses the gap" (
     }
   }
 }
+
+test "any list of numbers that's refused as a route is refused for a true reason" (seed: u32) {
+  var rng = random.new(seed)
+  graph = random_graph(edit rng, 3, 0)
+  for _ in 0..50 {
+    (from, to) = (rng.below(graph.node_count), rng.below(graph.node_count))
+    var route = List<Int>()
+    for _ in 0..rng.below(5) { route.push(rng.between(-1, graph.links.size)) }
+
+    // The nodes that the list passes, for as long as it's a route.
+    var stops: List<Int> = [from]
+    for number in route {
+      link = graph.links.get(number) else break
+      node = stops[stops.size - 1]
+      if node != link.a and node != link.b { break }
+      stops.push(link.a + link.b - node)
+    }
+
+    is_listed = all_routes(graph.links, from, to).has(route)
+    _ = graph.assess_route(from, to, route) catch e {
+      followed = stops.size - 1
+      match e {
+        NotOptimal(_) => expect followed == route.size and stops.last() == to
+        RouteError(reason) => expect not is_listed and match reason {
+          :no_such_link(link) => route.get(followed) == link and graph.links.get(link) is none
+          :breaks_at(index) => index == followed and graph.links.get(route[index]) is not none
+          :ends_at(node) => followed == route.size and stops.last() == node and node != to
+          :revisits(node) => stops.count(stop => stop == node) > 1
+          :no_such_node(_) | :negative_price(_) => false
+        }
+      }
+
+      continue
+    }
+
+    expect is_listed
+  }
+}

@@ -103,3 +103,37 @@ test "a tree's bridge is the lowest of the cheapest links that mend it" (seed: u
     expect bridge == spares.min_by(spare => (graph.links[spare].price, spare))
   }
 }
+
+test "any list of numbers that's refused as a tree is refused for a true reason" (seed: u32) {
+  var rng = random.new(seed)
+  graph = random_graph(edit rng, 4, -2)
+  trees = all_trees(graph)
+  for _ in 0..50 {
+    var tree = List<Int>()
+    for _ in 0..rng.below(5) { tree.push(rng.between(-1, graph.links.size)) }
+
+    // The nodes that the list joins to node 0.
+    var joined = Set.of([0])
+    for _ in tree {
+      for link in tree.filter_map(number => graph.links.get(number)) {
+        if joined.has(link.a) or joined.has(link.b) { joined.extend([link.a, link.b]) }
+      }
+    }
+
+    is_listed = trees.has(tree.sorted())
+    _ = graph.assess_tree(tree) catch e {
+      match e {
+        NotOptimal(_) => expect is_listed
+        TreeError(reason) => expect not is_listed and match reason {
+          :no_such_link(link) => tree.has(link) and graph.links.get(link) is none
+          :leaves_out(node) => 0 <= node < graph.node_count and not joined.has(node)
+          :too_many_links => tree.size >= graph.node_count
+        }
+      }
+
+      continue
+    }
+
+    expect is_listed
+  }
+}
