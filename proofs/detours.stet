@@ -41,10 +41,7 @@ proof fn way_in_leaves_route(detours: Detours, route: [Int], stops: [Int], node:
   prove detours.way_in(node) == detours.way_in(previous) + [last]
   prove detours.homeward.is_link_relaxed(links, detours.is_on_route, previous, last)
   prove detours.progress(node) >= detours.progress(previous)
-  if route.find(last) is some(at) {
-    prove previous == stops[at] and node == stops[at + 1]
-    prove every other, number in route { (number == last) == (other == at) }
-  }
+  if route.find(last) is some(at) { prove previous == stops[at] and node == stops[at + 1] }
 }
 
 // The way home from a node that's past a stop doesn't go back to it.
@@ -61,9 +58,10 @@ proof fn way_home_avoids(detours: Detours, route: [Int], stops: [Int], at: Int, 
   next = across(links, last, node)
   prove detours.outward.is_link_relaxed(links, detours.is_on_route, node, last)
   prove detours.outward.is_link_relaxed(links, detours.is_on_route, next, last)
+
+  // The step is a link's length nearer the end, and at most that much nearer the start.
   prove detours.progress(next) >= detours.progress(node)
   way_home_avoids(detours, route, stops, at, next)
-  prove detours.way_home(node) == detours.way_home(next) + [last]
 }
 
 // The way to a node that another way passes is a part of that way.
@@ -81,16 +79,12 @@ proof fn way_has_earlier_ways(
   claim every number in ways.links_to(links, stop) { ways.links_to(links, node).has(number) }
   decreases max(ways.weight(node), 0)
 
-  prove ways.adds_up(links, is_on_route, start, node)
-
   if stop == node { return }
   last = ways.last_link(node) else return
   previous = across(links, last, node)
   before = ways.links_to(links, previous)
   way_is_route(ways, links, is_on_route, start, previous)
   route_has_stops(links, start, previous, before)
-  prove ways.links_to(links, node) == before + [last]
-  prove stops_of(links, start, before + [last]) == stops_of(links, start, before) + [node]
   way_has_earlier_ways(ways, links, is_on_route, start, previous, stop)
 }
 
@@ -129,7 +123,6 @@ proof fn ways_dont_meet(
   routes_join(links, from, node, to, detours.way_in(node), detours.way_home(node).reversed())
 
   rival = detours.way_in(node) + detours.way_home(node).reversed()
-  prove not rival.has(route[at])
   prove effort_of(links, is_on_route, rival)
     == detours.outward.length(node).effort() + detours.homeward.length(node).effort()
   prove detours.homeward.adds_up(links, is_on_route, to, to)
@@ -158,7 +151,6 @@ proof fn bridged_route_is_simple(
 
   route_reverses(links, to, far, way_home)
   route_has_stops(links, from, near, way_in)
-  route_has_stops(links, far, to, way_home.reversed())
   stops = stops_of(links, from, way_in) + stops_of(links, far, way_home.reversed())
   stops_make_route(links, from, to, way_in + [bridge] + way_home.reversed(), stops)
   prove stops.all_distinct(node => node)

@@ -56,8 +56,6 @@ proof fn route_is_a_way(
     route_is_a_way(ways, links, is_on_route, route, stops, first, last - 1)
     prove is_on_route.get(route[last - 1]) == true
     prove ways.is_link_relaxed(links, is_on_route, stops[last - 1], route[last - 1])
-    prove cost_of(links, route[..last])
-      == cost_of(links, route[..last - 1]) + price_of(links, route[last - 1])
   }
 }
 
@@ -78,11 +76,8 @@ proof fn no_stop_is_skipped(
   prove ways.adds_up(links, is_on_route, stops[0], stops[place])
 
   if ways.last_link(stops[place]) is some(last) {
-    prove route.has(last)
     at = route.find(last) else return
-    prove place == at or place == at + 1
     before = if place == at { at + 1 } else { at }
-    prove across(links, last, stops[place]) == stops[before]
     no_stop_is_skipped(ways, links, is_on_route, route, stops, before)
   }
 }
@@ -100,7 +95,6 @@ proof fn search_follows_route(
   require ways.length(to).cost >= cost_of(links, route)
   claim ways.follow(links, route, stops)
 
-  prove ways.adds_up(links, is_on_route, from, from)
   prove every place, stop in stops {
     ways.reach(stop)
       and ways.length(stop).cost == cost_of(links, route[..place])
@@ -109,12 +103,6 @@ proof fn search_follows_route(
   } by {
     route_is_a_way(ways, links, is_on_route, route, stops, 0, place)
     route_is_a_way(ways, links, is_on_route, route, stops, place, route.size)
-    prove ways.length(stop).cost == cost_of(links, route[..place])
-    prove ways.length(stop).off_route <= 0
     no_stop_is_skipped(ways, links, is_on_route, route, stops, place)
-  }
-
-  prove every at, number in route {
-    cost_of(links, route[..at + 1]) == cost_of(links, route[..at]) + price_of(links, number)
   }
 }

@@ -15,11 +15,6 @@ proof fn distinct_links_fit(links: [Link], plan: [Int]) {
   rest = plan[..plan.size - 1]
   others = links.with_item_at(last, Link { a: 0, b: 0, price: 0 })
   distinct_links_fit(others, rest)
-  sum_same(rest, number => price_of(links, number), number => price_of(others, number))
-}
-
-proof fn price_fits(links: [Link], number: Int) {
-  claim -total_price(links) <= price_of(links, number) <= total_price(links)
 }
 
 proof fn mended_costs_fit(graph: Graph, tree: [Int], findings: [Finding]) {
@@ -39,14 +34,6 @@ proof fn mended_costs_fit(graph: Graph, tree: [Int], findings: [Finding]) {
   }
 
   distinct_links_fit(graph.links, tree)
-  prove every finding in findings {
-    PlanKind.tree.can_replace(cost_of(graph.links, tree), finding)
-  } by {
-    price_fits(graph.links, finding.link)
-    if finding.fallback is :replaced(found) {
-      distinct_links_fit(graph.links, tree + [found.bridge])
-    }
-  }
 }
 
 proof fn simple_route_has_distinct_links(links: [Link], from: Int, to: Int, route: [Int]) {
@@ -67,8 +54,6 @@ proof fn way_counts_links(ways: Ways, links: [Link], is_on_route: [Bool], start:
 
   decreases max(ways.weight(node), 0)
 
-  prove ways.adds_up(links, is_on_route, start, node)
-
   last = ways.last_link(node) else return
   way_counts_links(ways, links, is_on_route, start, across(links, last, node))
 }
@@ -82,8 +67,6 @@ spec fn Length.is_within(self, links: [Link]) -> Bool {
 proof fn way_fits(ways: Ways, links: [Link], is_on_route: [Bool], start: Int, node: Int) {
   require ways.are_sound(links, is_on_route, start), ways.reach(node)
   claim ways.length(node).is_within(links)
-
-  prove ways.adds_up(links, is_on_route, start, node)
 
   way_is_route(ways, links, is_on_route, start, node)
   way_counts_links(ways, links, is_on_route, start, node)
@@ -123,7 +106,6 @@ proof fn reached_node_fits(detours: Detours, route: [Int], stops: [Int], node: I
 
   way_in_leaves_route(detours, route, stops, node)
   way_fits(detours.outward, detours.links, detours.is_on_route, detours.from, node)
-  way_fits(detours.homeward, detours.links, detours.is_on_route, detours.to, node)
 }
 
 // A way's links that are off the route stay within one place, so the way to a bypass doesn't have
@@ -140,9 +122,7 @@ proof fn bypass_fits(detours: Detours, number: Int) {
   way_is_route(detours.outward, links, detours.is_on_route, detours.from, near)
   way_counts_links(detours.outward, links, detours.is_on_route, detours.from, near)
   simple_route_has_distinct_links(links, detours.from, near, detours.way_in(near))
-  prove detours.outward.adds_up(links, detours.is_on_route, detours.from, near)
   prove detours.outward.adds_up(links, detours.is_on_route, detours.from, detours.far(number))
-  prove not detours.way_in(near).has(number)
   distinct_links_fit(links, detours.way_in(near) + [number])
 }
 
@@ -160,9 +140,7 @@ proof fn offers_fit(detours: Detours, route: [Int], stops: [Int]) {
   prove every number, link in links { detours.link_fits(route.size, number) } by {
     if detours.outward.reach(link.a) or detours.outward.reach(link.b) {
       prove is_end(links, number, link.a) and is_end(links, number, link.b)
-      prove detours.outward.reach(link.a) and detours.outward.reach(link.b)
       reached_node_fits(detours, route, stops, link.a)
-      reached_node_fits(detours, route, stops, link.b)
       if detours.is_bypass(number) { bypass_fits(detours, number) }
     }
   }

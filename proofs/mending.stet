@@ -22,10 +22,8 @@ proof fn bridges_mend(
   prove findings.map(finding => finding.link) == rooted.links
   rejoined_tree_spans(graph, rooted, tree, 0, 0)
   prove every at, finding in findings { finding.mends(graph, tree) } by {
-    prove is_tree_finding(graph.links, rooted, is_in_tree, at, finding)
     if finding.fallback is :replaced(found) {
       instead = mended(tree, finding.link, found.bridge)
-      prove every other, number in rooted.links { other == at or instead.has(number) }
 
       // The bridge joins the two pieces that the failed link leaves.
       rejoined_tree_spans(graph, rooted, instead, at + 1, found.bridge)
@@ -35,7 +33,6 @@ proof fn bridges_mend(
   }
 
   prove every at, finding in findings { finding.has_lowest_bridge(graph, tree) } by {
-    prove is_tree_finding(graph.links, rooted, is_in_tree, at, finding)
     prove every spare in 0..graph.links.size {
       if spare != finding.link and graph.is_spanning_tree(mended(tree, finding.link, spare)) {
         not is_in_tree[spare]
@@ -54,10 +51,6 @@ proof fn mending_link_crosses(graph: Graph, rooted: RootedTree, tree: [Int], at:
   require graph.is_spanning_tree(mended(tree, rooted.links[at], spare))
   claim link_crosses(graph.links, rooted.places, rooted.parents, spare, at + 1)
     and not tree.has(spare)
-
-  prove every other, number in rooted.links {
-    other == at or not link_crosses(graph.links, rooted.places, rooted.parents, number, at + 1)
-  }
 
   sides = rooted.places.map(place => is_below(rooted.parents, place, at + 1))
   if rooted.places.find(at + 1) is some(inside) and rooted.places.find(0) is some(outside) {

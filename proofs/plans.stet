@@ -29,8 +29,6 @@ proof fn range_is_safe(links: [Link], plan: [Int], rival: [Int], finding: Findin
     }
   } by {
     repricing(links, rival, link, price)
-    repricing(links, plan, link, price)
-    prove repeats <= 0 or repeats * price >= 0
   }
 }
 
@@ -69,7 +67,6 @@ proof fn ranges_are_widest(links: [Link], report: Report, lowest: Int?) {
     prove plan.has(finding.link)
     if plan.find(finding.link) is some(at) { distinct_count(plan, at) }
     repricing(links, report.links_without(finding), finding.link, price)
-    repricing(links, plan, finding.link, price)
   }
 }
 

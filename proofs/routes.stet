@@ -57,7 +57,6 @@ proof fn routes_join(links: [Link], from: Int, middle: Int, to: Int, first: [Int
 
   if second.last() is some(last) {
     routes_join(links, from, middle, across(links, last, to), first, second[..second.size - 1])
-    prove (first + second)[..first.size + second.size - 1] == first + second[..second.size - 1]
   }
 }
 
@@ -185,7 +184,6 @@ proof fn searches_follow_route(detours: Detours, route: [Int], stops: [Int]) {
   way_is_cheapest(detours.outward, links, detours.is_on_route, detours.from, detours.to, way)
 
   back = stops.reversed()
-  prove detours.homeward.are_along(links, detours.is_on_route, route.reversed(), back)
   search_follows_route(
     detours.homeward,
     links,
@@ -195,9 +193,6 @@ proof fn searches_follow_route(detours: Detours, route: [Int], stops: [Int]) {
     route.reversed(),
     back,
   )
-  prove every at, stop in stops {
-    back[route.size - at] == stop and detours.homeward.reach(stop)
-  }
 
   prove every at in 0..route.size {
     detours.homeward.weight(stops[at]) > detours.homeward.weight(stops[at + 1])

@@ -164,7 +164,6 @@ proof fn improving_keeps_ways(
 
   prove before.adds_up(links, is_on_route, start, from)
   prove length.weight() > before.weight(from) >= 0
-  prove to != from and to != start
 }
 
 proof fn sound_ways_lead_back(ways: Ways, links: [Link], is_on_route: [Bool], start: Int) {
@@ -194,7 +193,6 @@ proof fn way_is_route(ways: Ways, links: [Link], is_on_route: [Bool], start: Int
   if ways.last_link(node) is some(last) {
     previous = across(links, last, node)
     before = ways.links_to(links, previous)
-    prove 0 <= ways.weight(previous) < ways.weight(node)
     way_is_route(ways, links, is_on_route, start, previous)
     route_has_stops(links, start, previous, before)
     prove way == before + [last] and way[..way.size - 1] == before
@@ -219,9 +217,6 @@ proof fn way_is_cheapest(
   if rival.last() is some(last) {
     before = across(links, last, node)
     way_is_cheapest(ways, links, is_on_route, start, before, rival[..rival.size - 1])
-    prove ways.is_link_relaxed(links, is_on_route, before, last)
-  } else {
-    prove ways.adds_up(links, is_on_route, start, node)
   }
 }
 
@@ -239,7 +234,6 @@ proof fn way_there_is_shortest(
   claim cost_of(links, ways.links_to(links, to)) == ways.length(to).cost
   claim is_least_cost(links, from, to, ways.length(to).cost)
 
-  sound_ways_lead_back(ways, links, is_on_route, from)
   way_is_cheapest(ways, links, is_on_route, from, to, route)
   way_is_route(ways, links, is_on_route, from, to)
   prove every rival: List<Int> {
@@ -265,7 +259,6 @@ proof fn way_back_is_shortest(ways: Ways, links: [Link], is_on_route: [Bool], fr
     }
   }
 
-  sound_ways_lead_back(ways, links, is_on_route, to)
   if ways.reach(from) {
     way_is_route(ways, links, is_on_route, to, from)
     route_reverses(links, to, from, ways.links_to(links, from))

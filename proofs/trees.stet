@@ -96,7 +96,6 @@ proof fn tree_report_is_right(
 
   links = graph.links
   distinct_subset_is_permutation(rooted.links, tree)
-  prove findings.map(finding => finding.link) == rooted.links
   prove every rival: List<Int> {
     if graph.is_spanning_tree(rival) { report.withstands(links, rival) }
   } by {
@@ -240,7 +239,6 @@ proof fn floors_add_up(
   at = cheapest_to_leaf(links, places, left, leaf)
   paid = left[at]
   neighbor = place_a(links, places, paid) + place_b(links, places, paid) - leaf
-  prove 0 <= neighbor < leaf
   prove link_crosses(links, places, parents, paid, leaf)
 
   // Another link to the leaf now ends at the neighbor. Any cut that it newly crosses is one that
@@ -248,7 +246,6 @@ proof fn floors_add_up(
   merged = places.map(place => if place == leaf { neighbor } else { place })
   rest = left.without(at)
   prove every number in rest { left.has(number) }
-  prove every number in left { number == paid or rest.has(number) }
 
   floors_add_up(graph, tree, merged, parents, floors[..leaf - 1], rest)
 }
@@ -304,10 +301,8 @@ proof fn places_need_links(graph: Graph, tree: [Int], places: [Int], leaf: Int, 
   leaf_is_reached(graph, tree, places, leaf)
   at = cheapest_to_leaf(links, places, left, leaf)
   neighbor = place_a(links, places, left[at]) + place_b(links, places, left[at]) - leaf
-  prove 0 <= neighbor < leaf
   merged = places.map(place => if place == leaf { neighbor } else { place })
   rest = left.without(at)
-  prove every number in left { number == left[at] or rest.has(number) }
   places_need_links(graph, tree, merged, leaf - 1, rest)
 }
 
@@ -318,8 +313,6 @@ proof fn tree_has_no_repeat(graph: Graph, tree: [Int], link: Int) {
   if tree.count_of(link) <= 1 { return }
   at = tree.find(link) else return
   rest = tree.without(at)
-  prove rest.count_of(link) >= 1
-  prove every number in tree { rest.has(number) }
   nodes = range_list(0, graph.node_count)
   prove every node in 0..graph.node_count { nodes[node] == node and nodes.has(node) }
   places_need_links(graph, tree, nodes, graph.node_count - 1, rest)

@@ -67,15 +67,10 @@ pub fn cheapest_crossings(parents: [Int], take offers: List<Offer>) -> List<Offe
   }
 
   offers.sort_by_int(offer => offer.tie_break)
-  prove every later in 0..offers.size {
-    every earlier in 0..later {
-      offers[earlier].tie_break < offers[later].tie_break
-        or (offers[earlier].tie_break == offers[later].tie_break
-          and offers[earlier].link < offers[later].link)
-    }
-  }
 
   offers.sort_by_int(offer => offer.cost)
+
+  // Both sorts are stable, so offers that tie are still in link order.
   prove every later in 0..offers.size {
     every earlier in 0..later { offers[earlier].beats(offers[later]) }
   }

@@ -75,12 +75,10 @@ fn Report.new(take plan: Plan, take findings: List<Finding>, take kind: PlanKind
   claim is_permutation(result.ranked, old findings)
 
   findings.sort_by(finding => finding.rank_key())
-  prove findings.all_distinct(finding => finding.link)
 
   var ranks = Map<Int, Int>()
   for rank, finding in findings {
     invariant every done in 0..rank { ranks.get(findings[done].link) == done }
-    invariant every link, done in ranks { findings.get(done)?.link == link }
 
     ranks[finding.link] = rank
   }

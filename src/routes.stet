@@ -146,7 +146,6 @@ fn follow(links: [Link], from: Int, to: Int, route: [Int]) -> List<Int> fails Ro
   for at, number in route {
     invariant is_route(links, from, node, route[..at])
       and are_stops(links, from, node, route[..at], stops)
-    invariant stops == stops_of(links, from, route[..at])
     invariant if is_route(links, from, to, route) { node == stops_of(links, from, route)[at] }
 
     link = links.get(number) else fail :no_such_link(number)
@@ -199,8 +198,6 @@ fn Detours.findings(self, route: [Int], cost: Int) -> List<Finding> {
   bridges = cheapest_crossings(parents, offers)
   var findings = List<Finding>()
   for at, link in route {
-    invariant @are_findings(route[..at], cost, findings)
-
     replacement = bridges[at + 1].map(offer => Replacement {
       bridge: offer.link,
       extra_cost: offer.cost - cost,
@@ -234,11 +231,7 @@ fn Detours.offers(self) -> List<Offer> {
 
   var offers = List<Offer>()
   for number, link in @links {
-    invariant are_in_link_order(offers)
     invariant every offer in offers { offer.link < number and @is_offer(offer) }
-    invariant every done in 0..number {
-      not @is_bypass(done) or any offer in offers { offer.link == done }
-    }
 
     if @is_on_route[number] or @outward.arrivals[link.a] is none { continue }
     (near, far) = @outward.in_route_order(link)

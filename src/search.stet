@@ -40,6 +40,7 @@ fn Graph.search(self, start: Int, is_on_route: [Bool]) -> Ways {
 
   spec var frontier = Length {}
   while queue.pop(is_nearer) is some(visit) {
+    // Every way that's been found is real, though it may not be the best yet.
     invariant ways.arrivals.size == @node_count and ways.are_sound(@links, is_on_route, start)
     invariant is_heap(queue.items(), is_nearer)
       and ways.have_frontier(@links, queue.items(), frontier)
@@ -49,18 +50,16 @@ fn Graph.search(self, start: Int, is_on_route: [Bool]) -> Ways {
 
     decreases ways.room_to_improve() + queue.size
 
-    spec work_left = ways.room_to_improve() + queue.size
-    prove frontier.weight() <= visit.length.weight()
     spec frontier = visit.length
 
     // A better way to this node was found after this visit was queued.
     if ways.arrivals[visit.node]?.length != visit.length { continue }
 
     for at, number in @links_at[visit.node] {
+      // The same holds between one link and the next.
       invariant ways.arrivals.size == @node_count and ways.are_sound(@links, is_on_route, start)
       invariant is_heap(queue.items(), is_nearer)
         and ways.have_frontier(@links, queue.items(), frontier)
-      invariant ways.room_to_improve() + queue.size <= work_left
       invariant ways.reach(visit.node) and ways.length(visit.node) == visit.length
       invariant every other in 0..@node_count {
         other == visit.node
@@ -75,7 +74,6 @@ fn Graph.search(self, start: Int, is_on_route: [Bool]) -> Ways {
       link = @links[number]
       node = link.other_end(visit.node)
       proof way_fits(ways, @links, is_on_route, start, visit.node)
-      proof price_fits(@links, number)
       length = visit.length.plus(link.price, is_on_route[number])
       prove length.weight() == visit.length.weight() + link_weight(@links, is_on_route, number)
       if ways.arrivals[node] is some(known) and known.length <= length { continue }

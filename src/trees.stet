@@ -127,8 +127,6 @@ fn Graph.tree_findings(self, rooted: RootedTree, is_in_tree: [Bool]) -> List<Fin
     invariant findings.size == at
 
     price = @links[link].price
-    proof price_fits(@links, link)
-    proof if bridges[at + 1] is some(offer) { price_fits(@links, offer.link) }
     replacement = bridges[at + 1].map(offer => Replacement {
       bridge: offer.link,
       extra_cost: offer.cost - price,
@@ -213,7 +211,6 @@ fn Graph.root_tree(self, is_in_tree: [Bool]) -> RootedTree fails TreeError {
       is_in_tree.get(number) == true and joins(@links, places, number, at + 1, parents[at + 1])
     }
 
-    invariant parent <= nodes.size and places[0] == 0
     invariant every other, place in places {
       not 0 <= place < parent or is_explored(@links, is_in_tree, places, other)
     }
@@ -224,9 +221,6 @@ fn Graph.root_tree(self, is_in_tree: [Bool]) -> RootedTree fails TreeError {
     spec work_left = places.count_of(unplaced) + nodes.size
     for at, number in @links_at[node] {
       invariant places.count_of(unplaced) + nodes.size == work_left
-      invariant every other, place in places {
-        not 0 <= place < parent or is_explored(@links, is_in_tree, places, other)
-      }
 
       invariant every done in @links_at[node][..at] {
         is_in_tree.get(done) != true or places[@links[done].other_end(node)] != unplaced
