@@ -61,6 +61,9 @@ pub fn Graph.assess_route(self, from: Int, to: Int, route: [Int]) -> Report
 
   // A route with a loop that costs something is refused as not optimal.
   claim if fails RouteError.revisits(_) { is_least_cost(@links, from, to, cost_of(@links, route)) }
+  claim if @allows_trip(from, to) and is_route(@links, from, to, route) {
+    (fails NotOptimal(_)) == not is_least_cost(@links, from, to, cost_of(@links, route))
+  }
 
   claim if succeeds {
     every finding in result.ranked { finding.has_full_range(@links, 0) }
