@@ -62,16 +62,28 @@ All the links share the work: two searches for a route, and one pass over the sp
 
 ## What's proved
 
-These hold for every call that returns. src/terms.stet defines the words that the claims use.
+These hold for every graph and every plan. src/terms.stet defines the words that the claims use.
 
-- An accepted plan is a real route or spanning tree, its cost is right, and no other is cheaper.
-- No plan that avoids a link is cheaper than the cost reported for its replacement, and no plan at all avoids a link that's marked indispensable.
-- In a tree, putting the bridge in place of the failed link gives a spanning tree without that link, at exactly the reported cost.
-- At every price in a link's range, no other plan is cheaper, leaving aside routes that use that link twice. The range ends at the link's price plus its extra cost, and has no upper end if the link is indispensable.
-- Each link of the plan is ranked once, and none comes before one that would be missed more.
-- A plan is refused as `NotOptimal` only if a cheaper one exists.
-- No route is cheaper than the one from `shortest_route`, which returns none only if there's no route.
+**Every call**
+- It ends, and it doesn't panic or overflow. A program with `must not panic` and `must terminate` can use the package. `stet add` still counts one loop that may not terminate, and the claims rule that out.
+- A graph is accepted exactly when its links end at its nodes and it's within the two limits.
+- `shortest_route` and `cheapest_tree` return a real plan at its right cost, and no other is cheaper. They return none only if there's no plan.
 
-**Checked on every call,** with a panic if it's ever false: each route that the package hands out leads from start to end at its stated cost, each detour avoids the failed link, and the search follows the route that's being assessed. The proofs about routes rest on those checks. In particular, that a detour exists at the reported cost is checked when `without` spells it out, and isn't proved.
+**Accepting and refusing**
+- A best plan is accepted, even if others tie with it, and nothing else is. A route also has to pass no node twice.
+- A real plan that isn't the best is refused as `NotOptimal`, with a best one that's cheaper and would be accepted.
+- A negative price anywhere in the graph, or a node that isn't in it, refuses every question about routes.
 
-**Only tested:** that valid input is accepted, and every call ends without a panic; `cheapest_tree`, and so the cheaper tree in a refusal; that a refusal's plan is a best one; `finding` and `without`, apart from the checks above; which link is a route's bridge; that a detour passes no node twice; and the order of ties. The tests compare small graphs with a list of all their routes and trees, and larger ones with solving again by the standard library.
+**A report**
+- A link's replacement is a real route or spanning tree. It has the bridge and not the failed link, and costs exactly the extra cost more. A detour passes no node twice, and its bridge isn't one of the route's links.
+- No plan that avoids the link is cheaper than its replacement, and no plan at all avoids a link that's marked indispensable.
+- At every price in a link's range, no other plan is cheaper, and at every price above it, the replacement is. The range starts at 0 for a route, and has no lower end for a tree.
+- Each link of the plan is ranked once: by how much it would be missed, and then by its number.
+- Of the links that would mend a tree equally cheaply, the bridge is the lowest. Of the detours that are equally cheap, none has fewer new links.
+- `finding` returns a link's entry in `ranked`. `without` returns that link's replacement and its cost, none for an indispensable link, and the plan itself for any other number.
+
+**Where the proofs stop.** They take the claims of Stet's own libraries as given, and don't cover running out of memory. Which of a detour's new links is its bridge, and that the lowest wins among detours that still tie, is proved only in terms of the package's own searches. That this matches the words of NOTES.md is tested against a list of all routes.
+
+**Only tested:** which error a refusal has among its type's cases, the node or link that it names, and its message. The speed is only measured. The tests also compare small graphs with a list of all their routes and trees, and larger ones with solving again by the standard library. They don't rely on the claims' words.
+
+No rule is left to a check at run time.
