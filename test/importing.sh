@@ -1,5 +1,7 @@
 #!/bin/sh
-# Adds the package to an empty project, as a user would. It runs in the package's folder.
+# Adds the package to an empty project, as a user would, and checks that it asks for no trust: it
+# comes with no warning, and a program that may neither panic nor hang can make every call.
+# It runs in the package's folder.
 set -eu
 
 package=$PWD
@@ -10,4 +12,33 @@ cd "$project"
 stet new . tool empty >/dev/null
 stet add "$package" local/detour >added.txt 2>&1 || { cat added.txt; exit 1; }
 
-if grep 'may not terminate' added.txt; then exit 1; fi
+# These lines are about what was copied and granted. Any other is a warning about the code.
+if grep -v -e '^Not copied from ' -e ' added to deps/' -e ' has claims, ' \
+    -e "doesn't grant .* any permissions" -e '^add: passed' -e '^[0-9]* s: ' added.txt; then
+  exit 1
+fi
+
+cat >src/main.stet <<'END'
+must not panic
+must terminate
+
+import local/detour { Graph, Link, Report }
+
+fn print_report(report: Report, link: Int) {
+  if report.finding(link) is some(finding) { Console.print("{finding.prices.has(0)}") }
+  if report.without(link) is some(plan) { Console.print("{plan.links}") }
+}
+
+fn main() {
+  // The prover knows nothing of this number, so it can't rely on one particular graph.
+  unknown = Env.args().size
+  graph = Graph(unknown, List.filled_by(unknown, a => Link { a, b: a / 2, price: a }))
+  if graph.shortest_route(0, unknown / 2) is some(route) {
+    print_report(graph.assess_route(0, unknown / 2, route.links), unknown)
+  }
+
+  if graph.cheapest_tree() is some(tree) { print_report(graph.assess_tree(tree.links), unknown) }
+}
+END
+
+stet prove
