@@ -65,7 +65,7 @@ All the links share the work: two searches for a route, and one pass over the sp
 These hold for every graph and every plan. src/terms.stet defines the words that the claims use.
 
 **Every call**
-- It ends, and it doesn't panic or overflow. A program with `must not panic` and `must terminate` can use the package. `stet add` still counts one loop that may not terminate, and the claims rule that out.
+- It ends, and it doesn't panic or overflow. A program with `must not panic` and `must terminate` can use the package.
 - A graph is accepted exactly when its links end at its nodes and it's within the two limits.
 - `shortest_route` and `cheapest_tree` return a real plan at its right cost, and no other is cheaper. They return none only if there's no plan.
 

@@ -7,11 +7,8 @@ must not panic
 must terminate
 
 import graph { UnionFind }
-import ./src/cuts {
-  Offer, are_in_link_order, cheapest_crossings, crosses, is_below, is_matched, is_rooted,
-}
 
-part src/graphs, src/reports, src/search, src/routes, src/trees
+part src/graphs, src/reports, src/search, src/cuts, src/routes, src/trees
 part src/terms, proofs/plans, proofs/limits
 part proofs/search, proofs/following, proofs/routes, proofs/detours
 part proofs/trees, proofs/mending, proofs/kruskal

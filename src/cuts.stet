@@ -3,29 +3,30 @@
 // The tree's nodes are called places. Place 0 is the root, and every other place has a parent with
 // a lower number. Cut c parts place c from its parent, and so splits the tree in two. A route is
 // such a tree too, one with no branches.
+part of detour
 
 // A link that could join places a and b at some cost. Of two that cost the same, the one with the
 // lower `tie_break` is preferred, and then the lower link.
-pub data Offer { link: Int, a: Int, b: Int, cost: Int, tie_break: Int = 0 }
+data Offer { link: Int, a: Int, b: Int, cost: Int, tie_break: Int = 0 }
 
-pub spec fn Offer.beats(self, other: Offer) -> Bool {
+spec fn Offer.beats(self, other: Offer) -> Bool {
   if @cost != other.cost { return @cost < other.cost }
   if @tie_break != other.tie_break { return @tie_break < other.tie_break }
   @link < other.link
 }
 
-pub spec fn are_in_link_order(offers: [Offer]) -> Bool {
+spec fn are_in_link_order(offers: [Offer]) -> Bool {
   every later in 0..offers.size {
     every earlier in 0..later { offers[earlier].link < offers[later].link }
   }
 }
 
-pub spec fn is_rooted(parents: [Int]) -> Bool {
+spec fn is_rooted(parents: [Int]) -> Bool {
   every place in 1..parents.size { 0 <= parents[place] < place }
 }
 
 // Whether a place is on the side of a cut that's away from the root.
-pub spec fn is_below(parents: [Int], place: Int, cut: Int) -> Bool {
+spec fn is_below(parents: [Int], place: Int, cut: Int) -> Bool {
   claim if result { cut <= place }
   decreases max(place, 0)
 
@@ -35,12 +36,12 @@ pub spec fn is_below(parents: [Int], place: Int, cut: Int) -> Bool {
     and is_below(parents, parents[place], cut)
 }
 
-pub spec fn crosses(parents: [Int], a: Int, b: Int, cut: Int) -> Bool {
+spec fn crosses(parents: [Int], a: Int, b: Int, cut: Int) -> Bool {
   is_below(parents, a, cut) != is_below(parents, b, cut)
 }
 
 // If the offer crosses the cut, then `best` has one for it that it doesn't beat.
-pub spec fn is_matched(parents: [Int], best: [Offer?], offer: Offer, cut: Int) -> Bool {
+spec fn is_matched(parents: [Int], best: [Offer?], offer: Offer, cut: Int) -> Bool {
   not crosses(parents, offer.a, offer.b, cut)
     or (best.get(cut) is some(some(found)) and not offer.beats(found))
 }
@@ -49,7 +50,7 @@ pub spec fn is_matched(parents: [Int], best: [Offer?], offer: Offer, cut: Int) -
 //
 // Each offer, cheapest first, takes the open cuts on the tree's path between its ends. It jumps
 // over those that are taken, so no cut is taken twice.
-pub fn cheapest_crossings(parents: [Int], take offers: List<Offer>) -> List<Offer?> {
+fn cheapest_crossings(parents: [Int], take offers: List<Offer>) -> List<Offer?> {
   proved require every offer in offers {
     0 <= offer.a < parents.size and 0 <= offer.b < parents.size
   }
