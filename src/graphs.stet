@@ -53,9 +53,10 @@ GraphError is Shown {
 
 // Several links may join the same two nodes, and a link may join a node to itself.
 pub fn Graph.new(node_count: Size, take links: List<Link>) -> Graph fails GraphError {
+  // The limits are spelled out as the README gives them, so that a slip in a constant is caught.
   claim succeeds
-    == (node_count <= max_node_count
-      and total_price(old links) <= max_total_price
+    == (node_count < 1 << 32
+      and total_price(old links) < 1 << 62
       and every link in old links { 0 <= link.a < node_count and 0 <= link.b < node_count })
   claim if succeeds {
     result.node_count == node_count and result.links == old links
