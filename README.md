@@ -66,7 +66,7 @@ These hold for every graph and every plan. src/terms.stet defines the words that
 
 **Every call**
 - It ends, and it doesn't panic or overflow. A program with `must not panic` and `must terminate` can use the package.
-- A graph is accepted exactly when its links end at its nodes and it's within the two limits.
+- A graph is accepted exactly when its links end at its nodes and it's within the two limits. A refusal names a link that really ends outside the graph, or a limit that's really exceeded.
 - `shortest_route` and `cheapest_tree` return a real plan at its right cost, and no other is cheaper. They return none only if there's no plan.
 
 **Accepting and refusing**
@@ -84,6 +84,6 @@ These hold for every graph and every plan. src/terms.stet defines the words that
 
 **Where the proofs stop.** They take the claims of Stet's own libraries as given, and don't cover running out of memory. Which of a detour's new links is its bridge, and that the lowest wins among detours that still tie, is proved only in terms of the package's own searches. That this matches the words of NOTES.md is tested against a list of all routes.
 
-**Only tested:** which error a refusal has among its type's cases, the node or link that it names, and its message. The speed is only measured. The tests also compare small graphs with a list of all their routes and trees, and larger ones with solving again by the standard library. They don't rely on the claims' words.
+**Only tested:** which `RouteError` or `TreeError` a refusal has, the node or link that it names, and every refusal's message. The speed is only measured. The tests also compare small graphs with a list of all their routes and trees, and larger ones with solving again by the standard library. They don't rely on the claims' words.
 
 No rule is left to a check at run time.

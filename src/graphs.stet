@@ -62,6 +62,14 @@ pub fn Graph.new(node_count: Size, take links: List<Link>) -> Graph fails GraphE
     result.node_count == node_count and result.links == old links
   }
 
+  // A refusal's reason is true of the graph.
+  claim if fails :too_many_nodes { node_count > max_node_count }
+  claim if fails :prices_too_large { total_price(old links) > max_total_price }
+  claim if fails :dangling_link(number) {
+    (old links).get(number) is some(link)
+      and not (0 <= link.a < node_count and 0 <= link.b < node_count)
+  }
+
   if node_count > max_node_count { fail :too_many_nodes }
   if links.sum(link => i128(link.price).abs()) > max_total_price { fail :prices_too_large }
 

@@ -5,6 +5,7 @@ test "a link has to end at nodes of the graph" {
   outside = each(-1, 2, Int.max_value())
   bad = each(Link { ..good, a: outside }, Link { ..good, b: outside })
   expect Graph(2, [good, bad]) fails :dangling_link(1)
+  expect Graph(2, [bad, good]) fails :dangling_link(0)
 }
 
 test "loops, parallel links and an empty graph are accepted" {
