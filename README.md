@@ -58,7 +58,11 @@ Prices are whole numbers, so that costs are exact: use cents or millimeters. Wit
 
 ## Speed
 
-All the links share the work: two searches for a route, and one pass over the spare links for either kind of plan. That takes O(m log m) time for a connected graph of m links, however long the plan is. With a million nodes and two million links, an assessment takes about a second (test/large.stet).
+All the links share the work: two searches for a route, and one pass over the spare links for either kind of plan. That takes O(m log m) time for a connected graph of m links, however long the plan is. With a million nodes and two million links, an assessment takes about a second on a grid (test/large.stet), and up to three when the links join random nodes.
+
+A route's report keeps a copy of the links and both searches, so that `without` can spell out a detour. On a graph of that size it holds about 120 MB, however short the route is. If you assess many routes, keep each one's `ranked` and the detours that you need, and drop the report.
+
+Every node takes memory even if no link touches it: 24 bytes in the graph, and 80 more in a route's report. So number your nodes from 0 without gaps, and don't use ids from a database or a map as they are.
 
 ## What's proved
 
