@@ -1,5 +1,6 @@
 // Says, for each link on a shortest route or a minimum spanning tree, what replaces it when it
-// fails and how far its price can move first.
+// fails and how far its price can move first. For each link that the plan doesn't use, it says how
+// far the price can fall before another plan wins.
 
 pub module
 
@@ -9,6 +10,7 @@ must terminate
 import graph { UnionFind }
 
 part src/graphs, src/reports, src/search, src/cuts, src/routes, src/trees
+part src/watches, src/route_spares
 part src/terms, proofs/plans, proofs/limits
 part proofs/search, proofs/following, proofs/routes, proofs/detours
 part proofs/trees, proofs/mending, proofs/kruskal

@@ -255,6 +255,11 @@ fn Detours.by_way_of(self, bridge: Int) -> List<Int> {
   claim result == @links_by(bridge)
 
   (near, far) = @outward.in_route_order(@links[bridge])
+  @route_through(near, bridge, far)
+}
+
+// The best way to `near`, the link from there to `far`, and the best way on to the end.
+fn Detours.route_through(self, near: Int, link: Int, far: Int) -> List<Int> {
   way_in = @outward.links_back(@links, near).reversed()
-  way_in + [bridge] + @homeward.links_back(@links, far)
+  way_in + [link] + @homeward.links_back(@links, far)
 }

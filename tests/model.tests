@@ -1,5 +1,5 @@
 // Slow, plain answers to test the package against. Nothing here calls its algorithms.
-import detour { Finding, Graph, Link, Report }
+import detour { Finding, Graph, Link, Report, Spare, Watch }
 import random
 
 pub fn graph_of(node_count: Size, links: [(Int, Int, Int)]) -> Graph {
@@ -63,7 +63,7 @@ pub fn route_bridge(links: [Link], from: Int, to: Int, route: [Int], failed: Int
   bridges.min()
 }
 
-fn cost_and_new_links(links: [Link], route: [Int], way: [Int]) -> (Int, Int) {
+pub fn cost_and_new_links(links: [Link], route: [Int], way: [Int]) -> (Int, Int) {
   (cost_of(links, way), way.count(number => not route.has(number)))
 }
 
@@ -148,4 +148,48 @@ fn expect_ranked(ranked: [Finding]) {
   })
 
   expect keys.is_sorted()
+}
+
+// Compares a watch list with a list of all the plans that there are. `floor` is the lowest price
+// that this kind of plan allows.
+pub fn expect_right_watch(links: [Link], plans: [List<Int>], floor: Int?, watch: Watch) {
+  plan = watch.report.plan
+  spare_links = List.filled_by(links.size, link => link).filter(link => not plan.links.has(link))
+  expect watch.spares.map(spare => spare.link).sorted() == spare_links
+  expect watch.spares.map(spare => (margin_of(spare) else Int.max_value(), spare.link)).is_sorted()
+  for link in -1..=links.size {
+    expect spare_links.has(link) or (watch.spare(link) is none and watch.challenger(link) is none)
+  }
+
+  for spare in watch.spares {
+    expect watch.spare(spare.link) == spare and spare.prices.highest is none
+
+    // No generated graph's prices add up to 10,000.
+    if not is_beaten(links, plans, plan.links, spare.link, floor else -10_000) {
+      expect spare.standing == :harmless and spare.prices.lowest == floor
+      expect watch.challenger(spare.link) is none
+      continue
+    }
+
+    lowest = spare.prices.lowest else panic("a rival's range has a lower end")
+    expect not is_beaten(links, plans, plan.links, spare.link, lowest)
+    expect is_beaten(links, plans, plan.links, spare.link, lowest - 1)
+    margin = links[spare.link].price - lowest
+    expect margin_of(spare) == margin
+
+    users = plans.filter(other => other.has(spare.link))
+    challenger = watch.challenger(spare.link) else panic("a rival has a challenger")
+    expect users.any(other => other.sorted() == challenger.links.sorted())
+    expect challenger.cost == cost_of(links, challenger.links)
+    expect challenger.cost == least_cost(links, users) and challenger.cost == plan.cost + margin
+  }
+}
+
+pub fn margin_of(spare: Spare) -> Int? {
+  if spare.standing is :rival(rival) { rival.margin } else { none }
+}
+
+// The watch list, as each link's number, the lower end of its range, and its margin.
+pub fn summary_of(watch: Watch) -> List<(Int, Int?, Int?)> {
+  watch.spares.map(spare => (spare.link, spare.prices.lowest, margin_of(spare)))
 }

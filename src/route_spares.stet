@@ -1,0 +1,50 @@
+// The spare links of a shortest route.
+part of detour
+
+// Assesses a route as `assess_route` does, and lists its spare links too.
+//
+// The cheapest route by a link takes a best way from the start and a best way to the end, so the
+// assessment's two searches price them all.
+pub fn Graph.watch_route(self, from: Int, to: Int, route: [Int]) -> Watch
+    fails RouteError | NotOptimal {
+  report = @assess_route(from, to, route)
+  :route(detours) = report.kind else panic("a route's report keeps its searches")
+  spares = detours.spares(report.plan.cost)
+  Watch.new(report, spares)
+}
+
+// Returns an entry for each link that isn't the route's, in order of their numbers.
+fn Detours.spares(self, cost: Int) -> List<Spare> {
+  var spares = List<Spare>()
+  for number in 0..@links.size {
+    if not @is_on_route[number] { spares.push(@spare(number, cost)) }
+  }
+
+  spares
+}
+
+// A link is a rival if the ways to and from it cost less than the route. Such ways can't meet,
+// since turning off where they did would beat the route.
+fn Detours.spare(self, number: Int, cost: Int) -> Spare {
+  link = @links[number]
+  if @outward.arrivals[link.a] is none { return Spare.harmless(number, 0) }
+
+  (near, far) = @outward.in_cost_order(link)
+  lowest = cost - (@outward.length_to(near).cost + @homeward.length_to(far).cost)
+  if lowest > 0 { Spare.rival(number, link.price, lowest) } else { Spare.harmless(number, 0) }
+}
+
+// A link's ends, beginning with the one that's cheaper to reach. Only in that direction could it
+// beat the route. A bridge may be crossed the other way, so this isn't `in_route_order`.
+fn Ways.in_cost_order(self, link: Link) -> (Int, Int) {
+  if @length_to(link.a).cost <= @length_to(link.b).cost {
+    (link.a, link.b)
+  } else {
+    (link.b, link.a)
+  }
+}
+
+fn Detours.challenger(self, rival: Int) -> List<Int> {
+  (near, far) = @outward.in_cost_order(@links[rival])
+  @route_through(near, rival, far)
+}
