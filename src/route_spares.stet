@@ -31,7 +31,8 @@ fn Detours.spare(self, number: Int, cost: Int) -> Spare {
 
   (near, far) = @outward.in_cost_order(link)
   lowest = cost - (@outward.length_to(near).cost + @homeward.length_to(far).cost)
-  if lowest > 0 { Spare.rival(number, link.price, lowest) } else { Spare.harmless(number, 0) }
+  if lowest <= 0 { return Spare.harmless(number, 0) }
+  Spare.rival(number, link.price, lowest, none)
 }
 
 // A link's ends, beginning with the one that's cheaper to reach. Only in that direction could it

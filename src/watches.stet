@@ -2,8 +2,9 @@
 // for trees.
 part of detour
 
-// The margin is how far the link's price can fall before another plan is cheaper.
-pub data Rival { margin: Int }
+// The margin is how far the link's price can fall before another plan is cheaper. In a tree, the
+// link would take the place of the one that it `displaces`. For a route, that's none.
+pub data Rival { margin: Int, displaces: Int? }
 
 // A link is harmless if no price for it makes another plan cheaper.
 pub type Standing = harmless | rival(Rival)
@@ -16,10 +17,10 @@ fn Spare.harmless(link: Int, lowest: Int?) -> Spare {
   Spare { link, standing: :harmless, prices: PriceRange { lowest, highest: none } }
 }
 
-fn Spare.rival(link: Int, price: Int, lowest: Int) -> Spare {
+fn Spare.rival(link: Int, price: Int, lowest: Int, displaces: Int?) -> Spare {
   Spare {
     link,
-    standing: :rival(Rival { margin: price - lowest }),
+    standing: :rival(Rival { margin: price - lowest, displaces }),
     prices: PriceRange { lowest, highest: none },
   }
 }
@@ -59,6 +60,10 @@ pub fn Watch.spare(self, link: Int) -> Spare? { @spares[try @ranks.get(link)] }
 // takes time in proportion to the plan that it returns.
 pub fn Watch.challenger(self, link: Int) -> Plan? {
   :rival(rival) = (try @spare(link)).standing else return none
-  :route(detours) = @report.kind else panic("only routes are watched")
-  Plan { links: detours.challenger(link), cost: @report.plan.cost + rival.margin }
+  links = match @report.kind {
+    :tree => @report.plan.links.map(number => if rival.displaces == number { link } else { number })
+    :route(detours) => detours.challenger(link)
+  }
+
+  Plan { links, cost: @report.plan.cost + rival.margin }
 }

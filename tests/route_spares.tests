@@ -1,4 +1,4 @@
-import detour { NotOptimal, Plan, RouteError, max_total_price }
+import detour { NotOptimal, Plan, Rival, RouteError, max_total_price }
 import random
 import ./model {
   all_routes, cost_and_new_links, cost_of, expect_right_watch, graph_of, least_cost, random_graph,
@@ -10,6 +10,7 @@ test "a route's rivals are listed by rising margin, and then its harmless links"
   watch = graph.watch_route(0, 3, [0, 1, 3])
   expect watch.report.plan == Plan { links: [0, 1, 3], cost: 6 }
   expect summary_of(watch) == [(4, 4, 1), (2, 5, 4), (5, 0, none)]
+  expect watch.spare(4)?.standing == :rival(Rival { margin: 1, displaces: none })
   expect watch.challenger(4) == Plan { links: [0, 4], cost: 7 }
   expect watch.challenger(2) == Plan { links: [2, 3], cost: 10 }
   expect watch.challenger(5) is none
