@@ -10,7 +10,7 @@ must terminate
 import graph { UnionFind }
 
 part src/graphs, src/reports, src/search, src/cuts, src/routes, src/trees
-part src/watches, src/route_spares, src/joins, src/tree_spares
+part src/watches, src/route_spares, src/joins, src/tree_spares, src/quotes
 part src/terms, proofs/plans, proofs/limits
 part proofs/search, proofs/following, proofs/routes, proofs/detours
 part proofs/trees, proofs/mending, proofs/kruskal

@@ -10,7 +10,7 @@ pub fn Graph.watch_route(self, from: Int, to: Int, route: [Int]) -> Watch
   report = @assess_route(from, to, route)
   :route(detours) = report.kind else panic("a route's report keeps its searches")
   spares = detours.spares(report.plan.cost)
-  Watch.new(report, spares)
+  Watch.new(self, report, spares)
 }
 
 // Returns an entry for each link that isn't the route's, in order of their numbers.

@@ -9,7 +9,7 @@ pub fn Graph.watch_tree(self, tree: [Int]) -> Watch fails TreeError | NotOptimal
   is_in_tree = @mark_links(tree)
   rooted = @root_tree(is_in_tree)
   spares = @tree_spares(rooted, is_in_tree)
-  Watch.new(report, spares)
+  Watch.new(self, report, spares)
 }
 
 // Returns an entry for each link that isn't the tree's, in order of their numbers.

@@ -42,15 +42,18 @@ pub type Watch {
   pub readonly report: Report,
   pub readonly spares: List<Spare>,
   ranks: Map<Int, Int>,  // For each spare link, its index in `spares`.
+  links: List<Link>,
+  total: Int,  // The sum of all the prices, without their signs.
 }
 
-fn Watch.new(take report: Report, take spares: List<Spare>) -> Watch {
+fn Watch.new(graph: Graph, take report: Report, take spares: List<Spare>) -> Watch {
   spares.sort_by(spare => spare.rank_key())
 
   var ranks = Map<Int, Int>()
   for rank, spare in spares { ranks[spare.link] = rank }
 
-  Watch { report, spares, ranks }
+  total = Int(graph.links.sum(link => i128(link.price).abs()))
+  Watch { report, spares, ranks, links: graph.links, total }
 }
 
 // Returns none if the plan uses the link, or the graph doesn't have it.

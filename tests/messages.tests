@@ -1,4 +1,4 @@
-import detour { GraphError, NotOptimal, Plan, RouteError, TreeError }
+import detour { GraphError, NotOptimal, Plan, QuoteError, RouteError, TreeError }
 
 test "a graph's refusal says what's wrong, and where" {
   expect "{GraphError.dangling_link(3)}" == "link 3 ends at a node that isn't in the graph"
@@ -26,4 +26,11 @@ test "a tree's refusal says what's wrong, and where" {
 test "the refusal of a plan that isn't the best says what the best costs" {
   refusal = NotOptimal { cheaper: Plan { links: [0], cost: 7 } }
   expect "{refusal}" == "the plan isn't the best, since another costs only 7"
+}
+
+test "a quote's refusal says which reason applies" {
+  expect "{QuoteError.no_such_link(6)}" == "there's no link 6"
+  expect "{QuoteError.negative_price}" == "the quote is negative, which routes don't allow"
+  expect "{QuoteError.prices_too_large}"
+    == "with the quote, the prices, without their signs, add up to more than 4611686018427387903"
 }

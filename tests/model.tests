@@ -96,9 +96,14 @@ pub fn all_trees(graph: Graph) -> List<List<Int>> {
 
 // Whether any plan is cheaper than this one, once a link has a new price.
 fn is_beaten(links: [Link], plans: [List<Int>], plan: [Int], link: Int, price: Int) -> Bool {
-  var repriced = copy links
-  repriced[link].price = price
-  least_cost(repriced, plans) != cost_of(repriced, plan)
+  quoted = repriced(links, link, price)
+  least_cost(quoted, plans) != cost_of(quoted, plan)
+}
+
+pub fn repriced(links: [Link], link: Int, price: Int) -> List<Link> {
+  var quoted = copy links
+  quoted[link].price = price
+  quoted
 }
 
 // Compares a report with a list of all the plans that there are.

@@ -1,15 +1,19 @@
-// Graphs that are too large to list every plan of are solved again without each link, by the
-// standard library's algorithms.
+// Graphs that are too large to list every plan of are solved again without each link, or at
+// its new price, by the standard library's algorithms.
 import detour { Graph, Link, max_total_price }
 import graph { Network }
 import random
-import ./model { cost_of, graph_of, is_spanning_tree, random_graph }
+import ./model { cost_of, graph_of, is_spanning_tree, random_graph, repriced }
 
 // The graph without one link, in the library's form.
 fn network_without(whole: Graph, failed: Int) -> (Network, List<u32>) {
   var links = copy whole.links
   links.remove(failed)
-  network = Network.undirected(whole.node_count, links.map(link => (link.a, link.b)))
+  network_of(whole.node_count, links)
+}
+
+fn network_of(node_count: Size, links: [Link]) -> (Network, List<u32>) {
+  network = Network.undirected(node_count, links.map(link => (link.a, link.b)))
   (network else panic("the links are a graph's"), links.map(link => u32(link.price)))
 }
 
@@ -44,14 +48,18 @@ test "a detour costs what solving again gives" (seed: u32) {
   }
 }
 
-test "a mended tree costs what solving again gives" (seed: u32) {
-  var rng = random.new(seed)
+fn connected_graph(edit rng: random.Rng) -> Graph {
   pieces = random_graph(edit rng, 60, 0)
 
   // A random tree is added, so that the graph is connected.
   var links = copy pieces.links
   for a in 1..pieces.node_count { links.push(Link { a, b: rng.below(a), price: rng.below(9) }) }
-  whole = Graph(pieces.node_count, links)
+  Graph(pieces.node_count, links)
+}
+
+test "a mended tree costs what solving again gives" (seed: u32) {
+  var rng = random.new(seed)
+  whole = connected_graph(edit rng)
   tree = whole.cheapest_tree() else panic("the graph is connected")
   report = whole.assess_tree(tree.links)
   for failed in tree.links {
@@ -64,6 +72,36 @@ test "a mended tree costs what solving again gives" (seed: u32) {
       expect is_spanning_tree(whole, plan.links) and not plan.links.has(failed)
       expect plan.cost == cost_of(whole.links, plan.links)
     }
+  }
+}
+
+test "a quote on a route costs what solving again gives" (seed: u32) {
+  var rng = random.new(seed)
+  whole = connected_graph(edit rng)
+  (from, to) = (rng.below(whole.node_count), rng.below(whole.node_count))
+  route = whole.shortest_route(from, to) else panic("the graph is connected")
+  watch = whole.watch_route(from, to, route.links)
+  for number, link in whole.links {
+    price = rng.between(0, 2 * link.price + 1)
+    (quoted, answer) = (repriced(whole.links, number, price), watch.quote(number, price))
+    (network, prices) = network_of(whole.node_count, quoted)
+    expect answer.cost == network.shortest_paths([from], prices).cost(to)
+    expect answer.cost == cost_of(quoted, answer.links)
+    expect_route(quoted, from, to, answer.links)
+  }
+}
+
+test "a quote on a tree costs what solving again gives" (seed: u32) {
+  var rng = random.new(seed)
+  whole = connected_graph(edit rng)
+  tree = whole.cheapest_tree() else panic("the graph is connected")
+  watch = whole.watch_tree(tree.links)
+  for number, link in whole.links {
+    price = rng.between(0, 2 * link.price + 1)
+    (quoted, answer) = (repriced(whole.links, number, price), watch.quote(number, price))
+    (network, prices) = network_of(whole.node_count, quoted)
+    expect answer.cost == network.minimum_spanning_tree(prices).sum(used => Int(prices[used]))
+    expect answer.cost == cost_of(quoted, answer.links) and is_spanning_tree(whole, answer.links)
   }
 }
 
