@@ -1,6 +1,6 @@
 // Runs large graphs through the package, and prints how long each takes. The shapes are the ones
 // that would take hours if each link were solved again by itself, or each cut were climbed afresh.
-import detour { Graph, Link, Plan, Report }
+import detour { Graph, Link, Plan, Report, Rival, Watch }
 import random
 
 // Two rails that are joined by rungs, so that the route is long and the tree is deep. Each link
@@ -49,6 +49,39 @@ fn check_cost(report: Report, link: Int, solved_again: Plan?) {
   }
 }
 
+fn repriced(graph: Graph, link: Int, price: Int) -> Graph {
+  var links = copy graph.links
+  links[link].price = price
+  Graph(graph.node_count, links)
+}
+
+// The link that's closest to beating the plan, and a price at which it does.
+fn discount(watch: Watch) -> (Int, Int) {
+  closest = watch.spares[0]
+  lowest = closest.prices.lowest else panic("the graph has no loops")
+  (closest.link, if closest.standing is :rival(_) { lowest - 1 } else { lowest })
+}
+
+fn measure_watches(graph: Graph, route: [Int], tree: [Int]) {
+  last = graph.node_count - 1
+  start = Clock.monotonic()
+  route_watch = graph.watch_route(0, last, route)
+  middle = Clock.monotonic()
+  tree_watch = graph.watch_tree(tree)
+  end = Clock.monotonic()
+
+  (shortcut, route_price) = discount(route_watch)
+  (swap_in, tree_price) = discount(tree_watch)
+  new_route = repriced(graph, shortcut, route_price).shortest_route(0, last)
+  new_tree = repriced(graph, swap_in, tree_price).cheapest_tree()
+  if route_watch.quote(shortcut, route_price).cost != new_route?.cost
+      or tree_watch.quote(swap_in, tree_price).cost != new_tree?.cost {
+    panic("solving again at the quoted price gives another cost")
+  }
+
+  Console.print("  their watch lists took {(middle - start).ms()} and {(end - middle).ms()} ms")
+}
+
 fn measure(name: Str, graph: Graph) {
   last = graph.node_count - 1
   route = graph.shortest_route(0, last) else panic("the graph is connected")
@@ -68,6 +101,49 @@ fn measure(name: Str, graph: Graph) {
   Console.print("{name}, with {graph.node_count} nodes and {graph.links.size} links:")
   Console.print("  a route of {route.links.size} links took {(middle - start).ms()} ms")
   Console.print("  a tree of {tree.links.size} links took {(end - middle).ms()} ms")
+  measure_watches(graph, route.links, tree.links)
+}
+
+// A line of a million nodes is both the route and the tree, and each spare link spans half of it.
+fn measure_line() {
+  line = List.filled_by(999_999, link => link)
+  graph = Graph(
+    1_000_000,
+    line.map(a => Link { a, b: a + 1, price: 1 })
+      + List.filled_by(500_000, a => Link { a, b: a + 500_000, price: 600_000 }),
+  )
+
+  start = Clock.monotonic()
+  route_watch = graph.watch_route(0, 999_999, line)
+  middle = Clock.monotonic()
+  tree_watch = graph.watch_tree(line)
+  end = Clock.monotonic()
+  Console.print("A line's watch lists took {(middle - start).ms()} and {(end - middle).ms()} ms")
+
+  if max(middle - start, end - middle) >= 10s { panic("a watch list took 10 seconds") }
+  if route_watch.spares.size != 500_000 or tree_watch.spares.size != 500_000 {
+    panic("a watch list doesn't have every spare link")
+  }
+
+  for at in 0..500_000 {
+    check_spare(route_watch, at, 500_000, Rival { margin: 100_000, displaces: none })
+    check_spare(tree_watch, at, 1, Rival { margin: 599_999, displaces: at })
+  }
+
+  // The answers are short, so these would take hours if each looked at the whole graph.
+  short = graph.watch_route(0, 1, [0])
+  for link in 0..graph.links.size {
+    if short.quote(link, 2).links.size != 1 { panic("link {link} changes a one-link route") }
+  }
+}
+
+fn check_spare(watch: Watch, at: Int, lowest: Int, rival: Rival) {
+  spare = watch.spares[at]
+  if spare.link != 999_999 + at
+      or spare.prices.lowest != lowest
+      or spare.standing != :rival(rival) {
+    panic("entry {at} of the line's watch list is wrong")
+  }
 }
 
 fn main() {
@@ -75,4 +151,5 @@ fn main() {
   measure("A ladder", ladder(edit rng, 1_000_000))
   measure("A grid", grid(edit rng, 1_000, 1_000_000))
   measure("A free grid", grid(edit rng, 1_000, 0))
+  measure_line()
 }
