@@ -1,6 +1,6 @@
 # detour
 
-A Stet package that says how fragile a best plan is. Give it an undirected graph with prices, and a shortest route or a minimum spanning tree. For each link of that plan, it finds the link that bridges the gap if it fails, the extra cost, and the range of prices over which the plan stays best. The links come ranked by how much they'd be missed.
+A Stet package that says how fragile a best plan is. Give it an undirected graph with prices, and a shortest route or a minimum spanning tree. For each link of that plan, it finds the link that bridges the gap if it fails, the extra cost, and the range of prices over which the plan stays best. The links come ranked by how much they'd be missed. It can also watch the spare links, those that the plan doesn't use, and give the best plan when any link is quoted a new price.
 
 Add it to your project with `stet add PATH/TO/detour local/detour`, and then:
 
@@ -26,6 +26,18 @@ fn main() {
   }
 
   if report.without(1) is some(plan) { Console.print("without link 1: {plan.links}") }
+
+  // The same route's spare links, and a new price for one of them.
+  watch = graph.watch_route(0, 3, [0, 1, 3])
+  for spare in watch.spares {
+    match spare.standing {
+      :harmless => Console.print("link {spare.link} is harmless")
+      :rival(rival) => Console.print("link {spare.link} wins if it falls by over {rival.margin}")
+    }
+  }
+
+  best = watch.quote(2, 4)
+  Console.print("with link 2 at 4: {best.links}, for {best.cost}")
 }
 ```
 ```text
@@ -33,9 +45,11 @@ link 3 is indispensable
 link 0: use 2, for 4 more
 link 1: use 2, for 4 more
 without link 1: [2, 3]
+link 2 wins if it falls by over 4
+with link 2 at 4: [2, 3], for 5
 ```
 
-demo/main.stet is a longer program, which also shows price ranges, a tree and a refusal.
+demo/main.stet is a longer program, which also shows price ranges, a challenger, a tree and a refusal.
 
 ## Calls
 
@@ -49,10 +63,20 @@ demo/main.stet is a longer program, which also shows price ranges, a tree and a 
 | `report.ranked` | A `Finding { link, fallback, prices }` for each of its links: the indispensable ones, and then the rest by falling extra cost. |
 | `report.finding(link)` | One link's finding, or none if the plan doesn't use it. |
 | `report.without(link)` | The whole best plan without that link, or none if it's indispensable. |
+| `graph.watch_route(from, to, links)`, `graph.watch_tree(links)` | A `Watch` on a plan. They assess it first, and refuse just what the assessments do. |
+| `watch.report` | The plan's `Report`, so there's no need to assess it as well. |
+| `watch.spares` | The watch list. It has a `Spare { link, standing, prices }` for each link that the plan doesn't use: the rivals by rising margin, and then the harmless links. |
+| `watch.spare(link)` | One spare link's entry, or none for any other number. |
+| `watch.challenger(link)` | The whole cheapest plan that uses a rival, at today's prices, or none for any other number. |
+| `watch.quote(link, price)` | The whole best plan and its cost, if any one link had that price. It changes nothing. It fails with a `QuoteError` if the link isn't in the graph, or else if a route's price is negative, or else if the graph's prices would be over their limit. |
 
 Both assessments refuse a plan that isn't the best with `NotOptimal { cheaper }`, which holds a best one. A plan that ties for best is accepted.
 
 A finding's `prices` has a `lowest` and a `highest`. Both are included, and none means no limit. The range is for that one link, with all other prices as they are.
+
+A spare link's `prices` has no upper end. Its `standing` is `:harmless` if no price would make another plan cheaper, and its range then starts at 0 for a route, and has no lower end for a tree. Otherwise it's `:rival(Rival { margin, displaces })`. The margin is its price less the lower end of its range, and its challenger costs that much more than the plan. In a tree, `displaces` is the link whose place it would take. For a route, that's none.
+
+Within a link's range, a quote gives the plan itself, even if another ties. Above a used link's range it gives the replacement, and below a rival's range the challenger.
 
 Prices are whole numbers, so that costs are exact: use cents or millimeters. Without their signs, a graph's prices may add up to 2^62 - 1. They can be negative for a tree, but not for a route.
 

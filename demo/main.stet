@@ -1,6 +1,7 @@
 // A program that uses the package. It asks which roads a valley would miss most, first on the way
-// from the harbor to the mine, and then among those that are cheapest to keep clear of snow.
-import detour { Graph, Link, NotOptimal, Report }
+// from the harbor to the mine, and then among those that are cheapest to keep clear of snow. It
+// also asks which of the other roads would be worth taking at a lower price.
+import detour { Graph, Link, NotOptimal, Report, Watch }
 
 const towns: List<Text> = ["Harbor", "Mill", "Ford", "Abbey", "Pass", "Mine"]
 
@@ -34,6 +35,20 @@ fn print_report(title: Str, report: Report) {
   }
 }
 
+fn print_watch_list(title: Str, watch: Watch) {
+  Console.print("{title}'s spare roads:")
+  for spare in watch.spares {
+    road = "  {road_name(spare.link)} ({roads[spare.link].price})"
+    match spare.standing {
+      :harmless => Console.print("{road} is harmless")
+      :rival(rival) => {
+        ousted = if rival.displaces is some(used) { ", in place of {road_name(used)}" } else { "" }
+        Console.print("{road} wins if it falls by more than {rival.margin}{ousted}")
+      }
+    }
+  }
+}
+
 fn main() {
   valley = Graph(towns.size, roads)
   (harbor, mine) = (0, 5)
@@ -49,7 +64,19 @@ fn main() {
     Console.print("With {road_name(1)} closed, take {road_names(detour.links)}.")
   }
 
+  watch = valley.watch_route(harbor, mine, trip.plan.links)
+  print_watch_list("The route", watch)
+  if watch.challenger(6) is some(other) {
+    Console.print("The best way by {road_name(6)} is {road_names(other.links)}, at {other.cost}.")
+  }
+
+  offer = watch.quote(4, 3)
+  Console.print("With {road_name(4)} at 3, take {road_names(offer.links)}, at {offer.cost}.")
+
+  // A watch comes with its plan's report, so there's no need to assess the plan too.
   if valley.cheapest_tree() is some(tree) {
-    print_report("The tree", valley.assess_tree(tree.links))
+    clearing = valley.watch_tree(tree.links)
+    print_report("The tree", clearing.report)
+    print_watch_list("The tree", clearing)
   }
 }

@@ -12,12 +12,21 @@ test "the demo prints the valley's reports" {
       Harbor-Mill (4) is worth up to 8. Abbey-Ford bridges it for 4 more
       Mill-Ford (3) is worth up to 7. Abbey-Ford bridges it for 4 more
     With Mill-Ford closed, take Harbor-Abbey, Abbey-Ford, Ford-Pass, Pass-Mine.
+    The route's spare roads:
+      Harbor-Abbey (9) wins if it falls by more than 4
+      Abbey-Pass (8) wins if it falls by more than 5
+      Abbey-Ford (2) is harmless
+    The best way by Abbey-Pass is Harbor-Abbey, Abbey-Pass, Pass-Mine, at 23.
+    With Harbor-Abbey at 3, take Harbor-Abbey, Abbey-Ford, Ford-Pass, Pass-Mine, at 16.
     The tree costs 20.
       Pass-Mine (6) is indispensable
       Mill-Ford (3) is worth up to 9. Harbor-Abbey bridges it for 6 more
       Abbey-Ford (2) is worth up to 8. Abbey-Pass bridges it for 6 more
       Harbor-Mill (4) is worth up to 9. Harbor-Abbey bridges it for 5 more
       Ford-Pass (5) is worth up to 8. Abbey-Pass bridges it for 3 more
+    The tree's spare roads:
+      Abbey-Pass (8) wins if it falls by more than 3, in place of Ford-Pass
+      Harbor-Abbey (9) wins if it falls by more than 5, in place of Harbor-Mill
 
     """
 }
