@@ -180,7 +180,7 @@ proof fn merging_ends(graph: Graph, merges: Merges, tree: [Int], done: [Int]) {
       if graph.is_spanning_tree(rival) { cost_of(graph.links, rival) >= merges.floors.sum() }
     } by {
       prove every node in 0..graph.node_count { nodes[node] == node and nodes.has(node) }
-      floors_add_up(graph, rival, nodes, merges.parents, merges.floors, rival)
+      floors_add_up(graph, graph.links, rival, nodes, merges.parents, merges.floors, rival)
     }
   }
 }

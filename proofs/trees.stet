@@ -160,7 +160,7 @@ proof fn rival_pays_floors(
     crossing_is_no_cheaper(graph, rooted, is_in_tree, findings, number, cut - 1)
   }
 
-  floors_add_up(graph, rival, rooted.places, rooted.parents, floors, rival)
+  floors_add_up(graph, links, rival, rooted.places, rooted.parents, floors, rival)
 }
 
 proof fn no_tree_is_missed(
@@ -208,32 +208,38 @@ spec fn is_above_floors(
   }
 }
 
-// A spanning tree that's above the floors costs at least their sum.
+// A spanning tree that's above the floors costs at least their sum. `links` are the graph's, but
+// may have other prices.
 //
 // The last place is a leaf, and the tree's cheapest link to it pays for its cut. That link is then
 // shrunk to a point, which leaves the same problem with one place fewer. `left` is the links that
 // haven't been shrunk.
 proof fn floors_add_up(
   graph: Graph,
+  links: [Link],
   tree: [Int],
   places: [Int],
   parents: [Int],
   floors: [Int],
   left: [Int],
 ) {
+  require links.size == graph.links.size
+  require every number, link in graph.links {
+    links[number].a == link.a and links[number].b == link.b
+  }
+
   require graph.is_spanning_tree(tree), places.size == graph.node_count, left.size == floors.size
   require every place in places { 0 <= place <= floors.size }
   require every place in 1..=floors.size { places.has(place) and places.has(0) }
   require every number in tree {
-    left.has(number) or place_a(graph.links, places, number) == place_b(graph.links, places, number)
+    left.has(number) or place_a(links, places, number) == place_b(links, places, number)
   }
 
-  require is_above_floors(graph.links, places, parents, floors, left)
-  claim cost_of(graph.links, left) >= floors.sum()
+  require is_above_floors(links, places, parents, floors, left)
+  claim cost_of(links, left) >= floors.sum()
   decreases floors.size
 
   if floors.size == 0 { return }
-  links = graph.links
   leaf = floors.size
   leaf_is_reached(graph, tree, places, leaf)
   at = cheapest_to_leaf(links, places, left, leaf)
@@ -247,7 +253,7 @@ proof fn floors_add_up(
   rest = left.without(at)
   prove every number in rest { left.has(number) }
 
-  floors_add_up(graph, tree, merged, parents, floors[..leaf - 1], rest)
+  floors_add_up(graph, links, tree, merged, parents, floors[..leaf - 1], rest)
 }
 
 spec fn joins_leaf(links: [Link], places: [Int], number: Int, leaf: Int) -> Bool {

@@ -15,8 +15,15 @@ pub fn Graph.watch_route(self, from: Int, to: Int, route: [Int]) -> Watch
 
 // Returns an entry for each link that isn't the route's, in order of their numbers.
 fn Detours.spares(self, cost: Int) -> List<Spare> {
+  proved require @fit(1 << 63) and cost >= 0
+  claim lists_unmarked(@is_on_route, result, @links.size)
+  claim every spare in result { @is_spare(cost, spare) }
+
   var spares = List<Spare>()
   for number in 0..@links.size {
+    invariant lists_unmarked(@is_on_route, spares, number)
+    invariant every spare in spares { @is_spare(cost, spare) }
+
     if not @is_on_route[number] { spares.push(@spare(number, cost)) }
   }
 
@@ -26,6 +33,9 @@ fn Detours.spares(self, cost: Int) -> List<Spare> {
 // A link is a rival if the ways to and from it cost less than the route. Such ways can't meet,
 // since turning off where they did would beat the route.
 fn Detours.spare(self, number: Int, cost: Int) -> Spare {
+  proved require @fit(1 << 63) and cost >= 0 and 0 <= number < @links.size
+  claim result.link == number and @is_spare(cost, result)
+
   link = @links[number]
   if @outward.arrivals[link.a] is none { return Spare.harmless(number, 0) }
 
@@ -38,6 +48,8 @@ fn Detours.spare(self, number: Int, cost: Int) -> Spare {
 // A link's ends, beginning with the one that's cheaper to reach. Only in that direction could it
 // beat the route. A bridge may be crossed the other way, so this isn't `in_route_order`.
 fn Ways.in_cost_order(self, link: Link) -> (Int, Int) {
+  proved require @reach(link.a) and @reach(link.b)
+
   if @length_to(link.a).cost <= @length_to(link.b).cost {
     (link.a, link.b)
   } else {
@@ -46,6 +58,9 @@ fn Ways.in_cost_order(self, link: Link) -> (Int, Int) {
 }
 
 fn Detours.challenger(self, rival: Int) -> List<Int> {
+  proved require @can_pass(rival)
+  claim result == @links_through(rival)
+
   (near, far) = @outward.in_cost_order(@links[rival])
   @route_through(near, rival, far)
 }

@@ -260,6 +260,10 @@ fn Detours.by_way_of(self, bridge: Int) -> List<Int> {
 
 // The best way to `near`, the link from there to `far`, and the best way on to the end.
 fn Detours.route_through(self, near: Int, link: Int, far: Int) -> List<Int> {
+  proved require @outward.lead_back(@links) and @outward.reach(near)
+  proved require @homeward.lead_back(@links) and @homeward.reach(far)
+  claim result == @way_in(near) + [link] + @way_home(far).reversed()
+
   way_in = @outward.links_back(@links, near).reversed()
   way_in + [link] + @homeward.links_back(@links, far)
 }

@@ -57,6 +57,7 @@ pub fn Graph.cheapest_tree(self) -> Plan? {
 // Says what replaces each link of a minimum spanning tree. The links may be in any order.
 pub fn Graph.assess_tree(self, tree: [Int]) -> Report fails TreeError | NotOptimal {
   claim if succeeds { @is_spanning_tree(tree) and result.describes(@links, tree) }
+  claim if succeeds { result.kind is :tree }
   claim if succeeds {
     every finding in result.ranked {
       finding.mends(self, tree) and finding.has_lowest_bridge(self, tree)

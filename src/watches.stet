@@ -18,6 +18,8 @@ fn Spare.harmless(link: Int, lowest: Int?) -> Spare {
 }
 
 fn Spare.rival(link: Int, price: Int, lowest: Int, displaces: Int?) -> Spare {
+  proved require fits(price - lowest)
+
   Spare {
     link,
     standing: :rival(Rival { margin: price - lowest, displaces }),

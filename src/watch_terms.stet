@@ -1,0 +1,96 @@
+// The terms that the claims on a watch are written in. None of this is compiled.
+part of detour
+
+// What a plan has to do: make a trip between two nodes, or if there's no trip, span the graph.
+pub spec data Problem { graph: Graph, trip: (Int, Int)? }
+
+// The lowest price that this kind of plan allows.
+pub spec fn Problem.floor(self) -> Int? {
+  if @trip is none { none } else { 0 }
+}
+
+pub spec fn Problem.allows(self, price: Int) -> Bool { @trip is none or price >= 0 }
+
+// A route may pass a node twice.
+pub spec fn Problem.is_plan(self, plan: [Int]) -> Bool {
+  (from, to) = @trip else return @graph.is_spanning_tree(plan)
+  is_route(@graph.links, from, to, plan)
+}
+
+pub spec fn Problem.is_simple_plan(self, plan: [Int]) -> Bool {
+  (from, to) = @trip else return @graph.is_spanning_tree(plan)
+  is_simple_route(@graph.links, from, to, plan)
+}
+
+// Whether no other plan would be cheaper, if one link had another price.
+pub spec fn Problem.is_best_at(self, plan: [Int], link: Int, price: Int) -> Bool {
+  every other: List<Int> {
+    if @is_plan(other) {
+      cost_at(@graph.links, other, link, price) >= cost_at(@graph.links, plan, link, price)
+    }
+  }
+}
+
+// Whether the range has no upper end, and starts at the floor for a harmless link. A rival's starts
+// above the floor, and its margin below its price.
+pub spec fn Spare.has_full_range(self, links: [Link], floor: Int?) -> Bool {
+  @prices.highest is none and match @standing {
+    :harmless => @prices.lowest == floor
+    :rival(rival) => @prices.lowest is some(lowest)
+      and lowest == price_of(links, @link) - rival.margin
+      and lowest > (floor else (lowest - 1))
+  }
+}
+
+// Whether this link is closer to beating the plan than the other, or as close and has a lower
+// number.
+pub spec fn Spare.outranks(self, other: Spare) -> Bool {
+  match (@standing, other.standing) {
+    (:harmless, :harmless) => @link < other.link
+    (:harmless, :rival(_)) => false
+    (:rival(_), :harmless) => true
+    (:rival(ours), :rival(theirs)) =>
+      ours.margin < theirs.margin or (ours.margin == theirs.margin and @link < other.link)
+  }
+}
+
+pub spec fn are_ranked(spares: [Spare]) -> Bool {
+  every later in 0..spares.size {
+    every earlier in 0..later { not spares[later].outranks(spares[earlier]) }
+  }
+}
+
+// Whether there's one entry for each link that the plan doesn't use, and no other.
+pub spec fn lists_spares(links: [Link], plan: [Int], spares: [Spare]) -> Bool {
+  spares.all_distinct(spare => spare.link)
+    and (every spare in spares { 0 <= spare.link < links.size and not plan.has(spare.link) })
+    and every number in 0..links.size {
+      plan.has(number) or any spare in spares { spare.link == number }
+    }
+}
+
+// Whether a plan uses the link, and costs the margin more than the best.
+pub spec fn Problem.is_challenger(self, best: Plan, link: Int, margin: Int, plan: [Int]) -> Bool {
+  @is_simple_plan(plan) and plan.has(link) and cost_of(@graph.links, plan) == best.cost + margin
+}
+
+// Whether a challenger is the one to take of those that are as cheap. A route's has the fewest
+// links off the route, and a tree's displaces the lowest link.
+pub spec fn Problem.breaks_tie(self, best: [Int], link: Int, rival: Rival, plan: [Int]) -> Bool {
+  links = @graph.links
+  if @trip is some((from, to)) {
+    return rival.displaces is none and every other: List<Int> {
+      if is_route(links, from, to, other) and other.has(link) {
+        cost_of(links, other) > cost_of(links, plan)
+          or count_new_links(best, other) >= count_new_links(best, plan)
+      }
+    }
+  }
+
+  displaced = rival.displaces else return false
+  best.has(displaced) and plan == mended(best, displaced, link) and every used in best {
+    used >= displaced
+      or price_of(links, used) != price_of(links, displaced)
+      or not @graph.is_spanning_tree(mended(best, used, link))
+  }
+}
