@@ -7,9 +7,18 @@ part of detour
 // assessment's two searches price them all.
 pub fn Graph.watch_route(self, from: Int, to: Int, route: [Int]) -> Watch
     fails RouteError | NotOptimal {
+  spec problem = Problem { graph: self, trip: (from, to) }
+
   report = @assess_route(from, to, route)
+  prove every finding in report.ranked { problem.is_finding(report, finding) }
+  prove problem.is_reported(report)
+
   :route(detours) = report.kind else panic("a route's report keeps its searches")
   spares = detours.spares(report.plan.cost)
+  prove every spare in spares { problem.is_spare(report, spare) } by {
+    route_spare_is_right(self, detours, report, spare)
+  }
+
   Watch.new(self, report, spares)
 }
 

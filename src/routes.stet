@@ -87,6 +87,14 @@ pub fn Graph.assess_route(self, from: Int, to: Int, route: [Int]) -> Report
       and refusal.cheaper.cost < cost_of(@links, route)
   }
 
+  // `watch_route` goes on from these searches.
+  claim if succeeds {
+    result.kind is :route(detours)
+      and detours.links == @links
+      and (detours.from, detours.to) == (from, to)
+      and detours.are_of(route)
+  }
+
   @check_trip(from, to)
   stops = follow(@links, from, to, route)
   is_on_route = @mark_links(route)
