@@ -75,3 +75,101 @@ spec fn lists_unmarked(is_marked: [Bool], spares: [Spare], count: Int) -> Bool {
       is_marked.get(number) == true or any spare in spares { spare.link == number }
     }
 }
+
+proof fn simple_plan_is_distinct(problem: Problem, plan: [Int]) {
+  spec links = problem.graph.links
+
+  require problem.is_simple_plan(plan)
+
+  claim problem.is_plan(plan) and plan.size <= links.size
+  claim plan.all_distinct(number => number) and every number in plan { 0 <= number < links.size }
+  claim every number in plan { plan.count_of(number) == 1 }
+  claim -total_price(links) <= cost_of(links, plan) <= total_price(links)
+
+  if problem.trip is some((from, to)) {
+    simple_route_has_distinct_links(links, from, to, plan)
+    prove every at, number in plan { plan.count_of(number) == 1 } by { distinct_count(plan, at) }
+  } else {
+    prove every number in plan { plan.count_of(number) == 1 } by {
+      tree_has_no_repeat(problem.graph, plan, number)
+    }
+
+    prove every later in 0..plan.size {
+      every earlier in 0..later { plan[earlier] != plan[later] }
+    } by {
+      prove plan.without(later).has(plan[earlier])
+    }
+  }
+
+  distinct_links_fit(links, plan)
+}
+
+proof fn challenger_is_cheapest(problem: Problem, report: Report, spare: Spare, rival: Rival) {
+  spec links = problem.graph.links
+
+  require problem.is_reported(report), problem.is_spare(report, spare)
+  require spare.standing == :rival(rival)
+
+  claim fits(report.plan.cost + rival.margin)
+  claim every other: List<Int> {
+    if problem.is_plan(other) and other.has(spare.link) {
+      cost_of(links, other) >= report.plan.cost + rival.margin
+    }
+  }
+
+  simple_plan_is_distinct(problem, report.links_with(spare.link, rival))
+  prove every other: List<Int> {
+    if problem.is_plan(other) and other.has(spare.link) {
+      cost_of(links, other) >= report.plan.cost + rival.margin
+    }
+  } by {
+    prove problem.is_bounded(report.plan.cost, spare, other)
+    repricing(links, other, spare.link, price_of(links, spare.link))
+  }
+}
+
+// Within a spare link's range the plan is best. Below it the challenger is, and the plan isn't.
+proof fn best_at_spare_price(problem: Problem, report: Report, spare: Spare, price: Int) {
+  spec links = problem.graph.links
+  spec plan = report.plan.links
+  spec link = spare.link
+
+  require problem.is_reported(report), problem.is_spare(report, spare), not plan.has(link)
+  require fits(price), problem.allows(price)
+
+  claim spare.prices.has(price) == problem.is_best_at(plan, link, price)
+  claim spare.prices.has(price)
+    or (spare.standing is :rival(rival)
+      and problem.is_best_at(report.links_with(link, rival), link, price))
+
+  repricing(links, plan, link, price)
+  prove cost_at(links, plan, link, price) == report.plan.cost
+  saving = max((spare.prices.lowest else price) - price, 0)
+  prove every other: List<Int> {
+    if problem.is_plan(other) {
+      cost_at(links, other, link, price) >= report.plan.cost - saving
+    }
+  } by {
+    prove problem.is_bounded(report.plan.cost, spare, other) and report.withstands(links, other)
+    if not other.has(link) { repricing(links, other, link, price) }
+  }
+
+  if saving > 0 and spare.standing is :rival(rival) {
+    challenger = report.links_with(link, rival)
+    simple_plan_is_distinct(problem, challenger)
+    repricing(links, challenger, link, price)
+    prove cost_at(links, challenger, link, price) == report.plan.cost - saving
+  }
+}
+
+proof fn range_is_exact(problem: Problem, report: Report, spare: Spare) {
+  require problem.is_reported(report), problem.is_spare(report, spare)
+  require not report.plan.links.has(spare.link)
+  claim every price: Int {
+    if problem.allows(price) {
+      spare.prices.has(price) == problem.is_best_at(report.plan.links, spare.link, price)
+    }
+  } by {
+    best_at_spare_price(problem, report, spare, price)
+  }
+}

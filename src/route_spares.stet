@@ -9,6 +9,14 @@ pub fn Graph.watch_route(self, from: Int, to: Int, route: [Int]) -> Watch
     fails RouteError | NotOptimal {
   spec problem = Problem { graph: self, trip: (from, to) }
 
+  claim succeeds
+    == (@allows_trip(from, to)
+      and is_simple_route(@links, from, to, route)
+      and is_least_cost(@links, from, to, cost_of(@links, route)))
+  claim if succeeds {
+    result.problem == problem and result.report.plan.links == route
+  }
+
   report = @assess_route(from, to, route)
   prove every finding in report.ranked { problem.is_finding(report, finding) }
   prove problem.is_reported(report)
@@ -19,7 +27,7 @@ pub fn Graph.watch_route(self, from: Int, to: Int, route: [Int]) -> Watch
     route_spare_is_right(self, detours, report, spare)
   }
 
-  Watch.new(self, report, spares)
+  Watch.new(@links, report, spares, proof_only(problem))
 }
 
 // Returns an entry for each link that isn't the route's, in order of their numbers.

@@ -5,6 +5,15 @@ part of detour
 pub fn Graph.watch_tree(self, tree: [Int]) -> Watch fails TreeError | NotOptimal {
   spec problem = Problem { graph: self, trip: none }
 
+  claim succeeds
+    == (@is_spanning_tree(tree) and every other: List<Int> {
+      if @is_spanning_tree(other) { cost_of(@links, other) >= cost_of(@links, tree) }
+    })
+
+  claim if succeeds {
+    result.problem == problem and result.report.plan.links == tree
+  }
+
   report = @assess_tree(tree)
   prove every finding in report.ranked { problem.is_finding(report, finding) }
   prove problem.is_reported(report)
@@ -18,7 +27,7 @@ pub fn Graph.watch_tree(self, tree: [Int]) -> Watch fails TreeError | NotOptimal
     tree_spare_is_right(self, report, rooted, spare)
   }
 
-  Watch.new(self, report, spares)
+  Watch.new(@links, report, spares, proof_only(problem))
 }
 
 // Returns an entry for each link that isn't the tree's, in order of their numbers.

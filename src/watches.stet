@@ -46,25 +46,89 @@ pub type Watch {
   ranks: Map<Int, Int>,  // For each spare link, its index in `spares`.
   links: List<Link>,
   total: Int,  // The sum of all the prices, without their signs.
+  pub readonly problem: ProofOnly<Problem>,
 }
+  claim lists_spares(@problem.graph.links, @report.plan.links, @spares) and are_ranked(@spares)
+  claim every rank, spare in @spares { @ranks.get(spare.link) == rank }
+  claim every link, rank in @ranks { @spares.get(rank)?.link == link }
+  claim @links == @problem.graph.links and @total == total_price(@links)
+  claim @problem.is_reported(@report)
+  claim every spare in @spares { @problem.is_spare(@report, spare) }
 
-fn Watch.new(graph: Graph, take report: Report, take spares: List<Spare>) -> Watch {
+fn Watch.new(
+  links: [Link],
+  take report: Report,
+  take spares: List<Spare>,
+  problem: ProofOnly<Problem>,
+) -> Watch {
+  proved require links == problem.graph.links and problem.is_reported(report)
+  proved require lists_spares(links, report.plan.links, spares)
+  proved require every spare in spares { problem.is_spare(report, spare) }
+  claim result.problem == problem and identical(result.report, old report)
+
   spares.sort_by(spare => spare.rank_key())
 
   var ranks = Map<Int, Int>()
-  for rank, spare in spares { ranks[spare.link] = rank }
+  for rank, spare in spares {
+    invariant every done in 0..rank { ranks.get(spares[done].link) == done }
 
-  total = Int(graph.links.sum(link => i128(link.price).abs()))
-  Watch { report, spares, ranks, links: graph.links, total }
+    ranks[spare.link] = rank
+  }
+
+  total = Int(links.sum(link => i128(link.price).abs()))
+  Watch { report, spares, ranks, links, total, problem }
 }
 
 // Returns none if the plan uses the link, or the graph doesn't have it.
-pub fn Watch.spare(self, link: Int) -> Spare? { @spares[try @ranks.get(link)] }
+pub fn Watch.spare(self, link: Int) -> Spare? {
+  spec links = @problem.graph.links
+
+  claim (result is not none) == (0 <= link < links.size and not @report.plan.links.has(link))
+  claim every spare in @spares { spare.link != link or result == spare }
+  claim if result is some(spare) {
+    spare.link == link and @spares.has(spare) and spare.has_full_range(links, @problem.floor())
+  }
+
+  // The plan is best at just the prices in the range.
+  claim if result is some(spare) {
+    every price: Int {
+      if @problem.allows(price) {
+        spare.prices.has(price) == @problem.is_best_at(@report.plan.links, link, price)
+      }
+    }
+  }
+
+  spare = @spares[try @ranks.get(link)]
+  proof range_is_exact(@problem, @report, spare)
+  spare
+}
 
 // Returns the cheapest plan that uses a rival, at today's prices, or none for any other number. It
 // takes time in proportion to the plan that it returns.
 pub fn Watch.challenger(self, link: Int) -> Plan? {
-  :rival(rival) = (try @spare(link)).standing else return none
+  claim (result is not none)
+    == any spare in @spares { spare.link == link and spare.standing is :rival(_) }
+  claim every spare in @spares {
+    if spare.link == link and spare.standing is :rival(rival) {
+      result is some(plan)
+        and plan.links == @report.links_with(link, rival)
+        and plan.cost == cost_of(@problem.graph.links, plan.links)
+        and @problem.is_challenger(@report.plan, link, rival.margin, plan.links)
+        and @problem.breaks_tie(@report.plan.links, link, rival, plan.links)
+    }
+  }
+
+  claim if result is some(plan) {
+    every other: List<Int> {
+      if @problem.is_plan(other) and other.has(link) {
+        cost_of(@problem.graph.links, other) >= plan.cost
+      }
+    }
+  }
+
+  spare = try @spare(link)
+  :rival(rival) = spare.standing else return none
+  proof challenger_is_cheapest(@problem, @report, spare, rival)
   links = match @report.kind {
     :tree => @report.plan.links.map(number => if rival.displaces == number { link } else { number })
     :route(detours) => detours.challenger(link)
