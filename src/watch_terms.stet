@@ -31,6 +31,11 @@ pub spec fn Problem.is_best_at(self, plan: [Int], link: Int, price: Int) -> Bool
   }
 }
 
+// The sum of all the prices, without their signs, if one link had another price.
+pub spec fn total_price_at(links: [Link], link: Int, price: Int) -> Int {
+  total_price(links) - max(price_of(links, link), -price_of(links, link)) + max(price, -price)
+}
+
 // Whether the range has no upper end, and starts at the floor for a harmless link. A rival's starts
 // above the floor, and its margin below its price.
 pub spec fn Spare.has_full_range(self, links: [Link], floor: Int?) -> Bool {
@@ -93,4 +98,17 @@ pub spec fn Problem.breaks_tie(self, best: [Int], link: Int, rival: Rival, plan:
       or price_of(links, used) != price_of(links, displaced)
       or not @graph.is_spanning_tree(mended(best, used, link))
   }
+}
+
+// Whether the answer to a quote is the plan itself for as long as that's best, even if another
+// ties, and otherwise a used link's replacement or a rival's challenger.
+pub spec fn Watch.answers_with(self, link: Int, price: Int, answer: [Int]) -> Bool {
+  if @problem.is_best_at(@report.plan.links, link, price) { return answer == @report.plan.links }
+  (every finding in @report.ranked {
+    finding.link != link or answer == @report.links_without(finding)
+  })
+    and every spare in @spares {
+      spare.link != link
+        or (spare.standing is :rival(rival) and answer == @report.links_with(link, rival))
+    }
 }

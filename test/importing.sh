@@ -22,11 +22,17 @@ cat >src/main.stet <<'END'
 must not panic
 must terminate
 
-import local/detour { Graph, Link, Report }
+import local/detour { Graph, Link, Report, Watch }
 
 fn print_report(report: Report, link: Int) {
   if report.finding(link) is some(finding) { Console.print("{finding.prices.has(0)}") }
   if report.without(link) is some(plan) { Console.print("{plan.links}") }
+}
+
+fn print_watch(watch: Watch, link: Int) {
+  if watch.spare(link) is some(spare) { Console.print("{spare.prices.has(0)}") }
+  if watch.challenger(link) is some(plan) { Console.print("{plan.links}") }
+  Console.print("{watch.quote(link, link).links}")
 }
 
 fn main() {
@@ -35,9 +41,13 @@ fn main() {
   graph = Graph(unknown, List.filled_by(unknown, a => Link { a, b: a / 2, price: a }))
   if graph.shortest_route(0, unknown / 2) is some(route) {
     print_report(graph.assess_route(0, unknown / 2, route.links), unknown)
+    print_watch(graph.watch_route(0, unknown / 2, route.links), unknown / 3)
   }
 
-  if graph.cheapest_tree() is some(tree) { print_report(graph.assess_tree(tree.links), unknown) }
+  if graph.cheapest_tree() is some(tree) {
+    print_report(graph.assess_tree(tree.links), unknown)
+    print_watch(graph.watch_tree(tree.links), unknown / 3)
+  }
 }
 END
 
