@@ -13,6 +13,7 @@ pub data PriceRange { lowest: Int?, highest: Int? }
 pub fn PriceRange.has(self, price: Int) -> Bool {
   claim result
     == not ((@lowest is some(low) and price < low) or (@highest is some(high) and price > high))
+  claim result == @includes(price)
 
   (@lowest else price) <= price <= (@highest else price)
 }

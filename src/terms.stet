@@ -76,10 +76,16 @@ pub spec fn cost_at(links: [Link], plan: [Int], link: Int, price: Int) -> Int {
   plan.sum(number => if number == link { price } else { price_of(links, number) })
 }
 
+// A watch's type claims rest on this. If they called `has`, which is ordinary code, an importer
+// couldn't use any of the package's claims to rule out panics.
+pub spec fn PriceRange.includes(self, price: Int) -> Bool {
+  (@lowest else price) <= price <= (@highest else price)
+}
+
 // Whether a rival plan fails to show that a finding is too gloomy or its range too wide.
 pub spec fn Finding.withstands(self, links: [Link], plan: [Int], rival: [Int]) -> Bool {
   @bounds(links, plan, rival) and every price: Int {
-    if @prices.has(price) {
+    if @prices.includes(price) {
       cost_at(links, rival, @link, price) >= cost_at(links, plan, @link, price)
     }
   }
