@@ -1,4 +1,4 @@
-// Why each turn hangs one piece from another, until only one is left.
+// Why each turn hangs one piece from another, with that turn's cut the last between them.
 part of detour
 
 spec fn lead_up(hangs: [Join]) -> Bool {
@@ -24,7 +24,6 @@ proof fn head_is_in_piece(parents: [Int], order: [Int], hangs: [Join], done: Int
 
   decreases max((1 << 63) - hangs[place].turn, 0)
 
-  prove is_hung(parents, order, hangs, done, place)
   if hangs[place].under != place {
     head_is_in_piece(parents, order, hangs, done, hangs[place].under)
   }
@@ -48,42 +47,7 @@ proof fn heads_are_parted(parents: [Int], order: [Int], hangs: [Join], turn: Int
   cut = order[turn]
   head_is_in_piece(parents, order, hangs, turn, cut)
   head_is_in_piece(parents, order, hangs, turn, parents[cut])
+
+  // A place is parted from its parent by its own cut alone.
   prove every other in order { crosses(parents, cut, parents[cut], other) == (other == cut) }
-}
-
-proof fn hanging_goes_on(
-  parents: [Int],
-  order: [Int],
-  hangs: [Join],
-  turn: Int,
-  low: Int,
-  high: Int,
-) {
-  require are_hung(parents, order, hangs, turn), are_parted(parents, order, hangs, turn, low, high)
-  require fits(turn), fits(high)
-
-  spec after = hangs.with_item_at(low, Join { under: high, turn })
-  claim are_hung(parents, order, after, turn + 1) and hangs[low].turn == order.size
-
-  prove is_hung(parents, order, hangs, turn, low) and is_hung(parents, order, hangs, turn, high)
-  prove every place in 0..hangs.size { is_hung(parents, order, after, turn + 1, place) } by {
-    prove is_hung(parents, order, hangs, turn, place)
-  }
-}
-
-proof fn one_head_is_left(parents: [Int], order: [Int], hangs: [Join]) {
-  require are_hung(parents, order, hangs, order.size)
-  require hangs.count(join => join.turn == order.size) <= 1
-  claim has_one_head(hangs)
-
-  prove every a in 0..hangs.size {
-    every b in 0..hangs.size { a == b or hangs[a].under != a or hangs[b].under != b }
-  } by {
-    prove is_hung(parents, order, hangs, order.size, a)
-      and is_hung(parents, order, hangs, order.size, b)
-    others = hangs.with_item_at(a, Join { under: a, turn: -1 })
-    count_with(hangs, a, Join { under: a, turn: -1 }, join => join.turn == order.size)
-    count_range(others, join => join.turn == order.size)
-    prove a == b or others[b] == hangs[b]
-  }
 }

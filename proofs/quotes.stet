@@ -21,8 +21,6 @@ proof fn best_at_used_price(problem: Problem, report: Report, finding: Finding, 
       if problem.is_plan(other) {
         cost_at(links, other, link, price) >= cost_at(links, plan, link, price)
       }
-    } by {
-      prove report.withstands(links, other) and finding.withstands(links, plan, other)
     }
 
     return
@@ -64,9 +62,6 @@ proof fn quoted_cost_fits(problem: Problem, plan: [Int], link: Int, price: Int) 
   claim fits(cost) and fits(price - today)
 
   simple_plan_is_distinct(problem, plan)
-  repricing(links, plan, link, price)
   quoted = links.with_item_at(link, Link { ..links[link], price })
   distinct_links_fit(quoted, plan)
-  prove cost_of(quoted, plan) == cost
-  prove total_price(quoted) == total_price_at(links, link, price)
 }

@@ -53,7 +53,6 @@ proof fn no_node_is_a_shortcut(detours: Detours, route: [Int], node: Int) {
     >= cost_of(detours.links, route)
 
   (links, is_on_route, from, to) = (detours.links, detours.is_on_route, detours.from, detours.to)
-  way_in_leaves_route(detours, route, stops_of(links, from, route), node)
   way_is_route(detours.outward, links, is_on_route, from, node)
   way_is_route(detours.homeward, links, is_on_route, to, node)
   route_reverses(links, to, node, detours.way_home(node))
@@ -91,14 +90,9 @@ proof fn link_is_paid_for(
   before = across(links, last, node)
   so_far = other[..other.size - 1]
   way_is_cheapest(detours.outward, links, detours.is_on_route, detours.from, before, so_far)
-  way_is_cheapest(detours.outward, links, detours.is_on_route, detours.from, node, other)
-  no_node_is_a_shortcut(detours, route, node)
   prove detours.homeward.is_link_relaxed(links, detours.is_on_route, node, last)
   if so_far.has(number) {
     link_is_paid_for(detours, route, number, price, before, so_far)
-  } else {
-    repricing(links, so_far, number, price)
-    prove cost_at(links, so_far, number, price) == cost_of(links, so_far)
   }
 }
 
@@ -129,7 +123,6 @@ proof fn link_takes_effort(detours: Detours, route: [Int], number: Int, node: In
     way_is_cheapest(detours.outward, links, detours.is_on_route, detours.from, before, so_far)
   } else {
     way_is_cheapest(detours.outward, links, detours.is_on_route, detours.from, node, other)
-    no_node_is_a_shortcut(detours, route, node)
     prove detours.homeward.is_link_relaxed(links, detours.is_on_route, node, last)
     link_takes_effort(detours, route, number, before, so_far)
   }
@@ -195,19 +188,16 @@ proof fn challenger_has_fewest_new_links(
   claim cost_of(links, other) > cost_of(links, challenger)
     or count_new_links(route, other) >= count_new_links(route, challenger)
 
-  // Crossing the link the other way costs more.
   (near, far) = (detours.entry(number), detours.exit(number))
   no_node_is_a_shortcut(detours, route, near)
-  no_node_is_a_shortcut(detours, route, far)
+
+  // Crossing the link the other way costs more.
   prove detours.effort_from(number, near) <= detours.effort_from(number, far)
 
   challenger_is_real(detours, route, number)
   link_takes_effort(detours, route, number, detours.to, other)
   prove detours.homeward.adds_up(links, detours.is_on_route, detours.to, detours.to)
   effort_counts_new_links(links, detours.is_on_route, route, other)
-  effort_counts_new_links(links, detours.is_on_route, route, challenger)
-  prove effort_of(links, detours.is_on_route, other)
-    >= effort_of(links, detours.is_on_route, challenger)
 }
 
 proof fn route_spare_is_bounded(

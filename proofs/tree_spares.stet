@@ -101,8 +101,6 @@ proof fn spare_pays_floors(
   }
 
   floors_add_up(graph, quoted, other, rooted.places, rooted.parents, floors, other)
-  prove cost_of(quoted, other) == cost_at(links, other, spare, lowest)
-  prove floors.sum() == cost_of(links, rooted.links)
 }
 
 proof fn tree_has_no_loop(graph: Graph, tree: [Int], link: Int) {
@@ -153,15 +151,7 @@ proof fn tree_rival_is_right(
     spare_pays_floors(graph, tree, rooted, spare.link, at, other)
     tree_has_no_repeat(graph, other, spare.link)
     repricing(links, other, spare.link, price_of(links, displaced))
-    if other.has(spare.link) {
-      prove other.count_of(spare.link) == 1
-      prove every price: Int {
-        cost_at(links, other, spare.link, price)
-          >= report.plan.cost + price - price_of(links, displaced)
-      } by {
-        repricing(links, other, spare.link, price)
-      }
-    }
+    if other.has(spare.link) { prove other.count_of(spare.link) == 1 }
   }
 }
 

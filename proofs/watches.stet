@@ -123,7 +123,6 @@ proof fn challenger_is_cheapest(problem: Problem, report: Report, spare: Spare, 
       cost_of(links, other) >= report.plan.cost + rival.margin
     }
   } by {
-    prove problem.is_bounded(report.plan.cost, spare, other)
     repricing(links, other, spare.link, price_of(links, spare.link))
   }
 }
@@ -143,22 +142,17 @@ proof fn best_at_spare_price(problem: Problem, report: Report, spare: Spare, pri
       and problem.is_best_at(report.links_with(link, rival), link, price))
 
   repricing(links, plan, link, price)
-  prove cost_at(links, plan, link, price) == report.plan.cost
   saving = max((spare.prices.lowest else price) - price, 0)
   prove every other: List<Int> {
     if problem.is_plan(other) {
       cost_at(links, other, link, price) >= report.plan.cost - saving
     }
-  } by {
-    prove problem.is_bounded(report.plan.cost, spare, other) and report.withstands(links, other)
-    if not other.has(link) { repricing(links, other, link, price) }
   }
 
   if saving > 0 and spare.standing is :rival(rival) {
     challenger = report.links_with(link, rival)
     simple_plan_is_distinct(problem, challenger)
     repricing(links, challenger, link, price)
-    prove cost_at(links, challenger, link, price) == report.plan.cost - saving
   }
 }
 

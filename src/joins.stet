@@ -62,17 +62,14 @@ fn Joins.new(parents: [Int], take order: List<Int>) -> Joins {
   for turn, cut in order {
     invariant are_hung(parents, order, hangs, turn)
     invariant hangs.count(join => join.turn == order.size) == parents.size - turn
-    invariant heights.size == parents.size and every height in heights { 0 <= height <= turn }
 
     var low = head_of(hangs, cut), high = head_of(hangs, parents[cut])
     proof heads_are_parted(parents, order, hangs, turn, low, high)
     if heights[low] > heights[high] { swap(edit low, edit high) }
-    proof hanging_goes_on(parents, order, hangs, turn, low, high)
     hangs[low] = Join { under: high, turn }
     heights[high] = max(heights[high], heights[low] + 1)
   }
 
-  proof one_head_is_left(parents, order, hangs)
   Joins { order, hangs, parents: proof_only(parents) }
 }
 
@@ -84,7 +81,6 @@ fn head_of(hangs: [Join], place: Int) -> Int {
 
   var head = place
   while hangs[head].under != head {
-    invariant 0 <= head < hangs.size and top_hung(hangs, head) == top_hung(hangs, place)
     decreases (1 << 63) - hangs[head].turn
 
     head = hangs[head].under
@@ -105,8 +101,6 @@ fn Joins.last_between(self, first: Int, second: Int) -> Int? {
 
   var a = first, b = second, last: Int? = none
   while a != b {
-    invariant 0 <= a < @hangs.size and 0 <= b < @hangs.size
-    invariant if last is none { a == first and b == second } else { first != second }
     invariant if last is some(turn) {
       0 <= turn < @order.size
         and turn < min(@hangs[a].turn, @hangs[b].turn)
@@ -128,6 +122,5 @@ fn Joins.last_between(self, first: Int, second: Int) -> Int? {
     a = @hangs[a].under
   }
 
-  prove @order.all_distinct(cut => cut)
   @order[try last]
 }

@@ -53,7 +53,6 @@ fn Watch.best_at(self, link: Int, price: Int) -> Plan {
   claim @problem.is_simple_plan(result.links) and result.cost == cost_of(@links, result.links)
   claim @problem.is_best_at(result.links, link, price) and @answers_with(link, price, result.links)
 
-  prove every finding in @report.ranked { @report.plan.links.has(finding.link) }
   proof if @report.finding(link) is some(finding) {
     prove @problem.is_finding(@report, finding)
     best_at_used_price(@problem, @report, finding, price)

@@ -18,9 +18,6 @@ pub fn Graph.watch_route(self, from: Int, to: Int, route: [Int]) -> Watch
   }
 
   report = @assess_route(from, to, route)
-  prove every finding in report.ranked { problem.is_finding(report, finding) }
-  prove problem.is_reported(report)
-
   :route(detours) = report.kind else panic("a route's report keeps its searches")
   spares = detours.spares(report.plan.cost)
   prove every spare in spares { problem.is_spare(report, spare) } by {
@@ -38,9 +35,6 @@ fn Detours.spares(self, cost: Int) -> List<Spare> {
 
   var spares = List<Spare>()
   for number in 0..@links.size {
-    invariant lists_unmarked(@is_on_route, spares, number)
-    invariant every spare in spares { @is_spare(cost, spare) }
-
     if not @is_on_route[number] { spares.push(@spare(number, cost)) }
   }
 

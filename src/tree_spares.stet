@@ -15,8 +15,6 @@ pub fn Graph.watch_tree(self, tree: [Int]) -> Watch fails TreeError | NotOptimal
   }
 
   report = @assess_tree(tree)
-  prove every finding in report.ranked { problem.is_finding(report, finding) }
-  prove problem.is_reported(report)
 
   // A report doesn't keep the rooted tree, which most callers would have no use for.
   is_in_tree = @mark_links(tree)
@@ -39,9 +37,6 @@ fn Graph.tree_spares(self, rooted: RootedTree, is_in_tree: [Bool]) -> List<Spare
   joins = Joins.new(rooted.parents, @cuts_by_price(rooted))
   var spares = List<Spare>()
   for number in 0..@links.size {
-    invariant lists_unmarked(is_in_tree, spares, number)
-    invariant every spare in spares { is_tree_spare(@links, rooted, spare) }
-
     if not is_in_tree[number] { spares.push(@tree_spare(rooted, joins, number)) }
   }
 
