@@ -86,11 +86,13 @@ All the links share the work: two searches for a route, and one pass over the sp
 
 A route's report keeps a copy of the links and both searches, so that `without` can spell out a detour. On a graph of that size it holds about 120 MB, however short the route is. If you assess many routes, keep each one's `ranked` and the detours that you need, and drop the report.
 
+A watch takes O(m log m) time too, however long the route or deep the tree. On a graph of that size it takes one to four seconds with its assessment, and holds about 330 MB for a route or 230 MB for a tree. After that, a quote or a challenger takes time in proportion to the plan that it returns. An assessment alone does none of this work.
+
 Every node takes memory even if no link touches it: 24 bytes in the graph, and 80 more in a route's report. So number your nodes from 0 without gaps, and don't use ids from a database or a map as they are.
 
 ## What's proved
 
-These hold for every graph and every plan. src/terms.stet defines the words that the claims use.
+These hold for every graph and every plan. src/terms.stet and src/watch_terms.stet define the words that the claims use.
 
 **Every call**
 - It ends, and it doesn't panic or overflow. A program with `must not panic` and `must terminate` can use the package.
@@ -110,8 +112,20 @@ These hold for every graph and every plan. src/terms.stet defines the words that
 - Of the links that would mend a tree equally cheaply, the bridge is the lowest. Of the detours that are equally cheap, none has fewer new links.
 - `finding` returns a link's entry in `ranked`. `without` returns that link's replacement and its cost, none for an indispensable link, and the plan itself for any other number.
 
+**A watch**
+- Just the plans that an assessment accepts get one.
+- Each spare link is listed once, and no other link is: the rivals by rising margin, then the harmless links, with ties by number. `spare` returns a link's entry in that list.
+- Of the prices that its kind of plan allows, the plan is best at just those in a spare link's range. The range has no upper end. A harmless link's has all those prices. A rival's doesn't, and starts its margin below its price.
+- A rival's challenger is a real route or spanning tree that uses it, and costs exactly the margin more than the plan. No plan that uses the link is cheaper. No other number has a challenger.
+- A route's challenger passes no node twice, and none that's as cheap has fewer links off the route. A tree's has the rival in place of the link that it displaces, and no lower link would do as well.
+
+**A quote**
+- It's refused exactly when the link isn't in the graph, a route's price is negative or the prices would be over their limit, and for the first of those reasons that applies.
+- Its answer is a real spanning tree, or a real route that passes no node twice. It has the right cost at the new price, and no plan is cheaper at that price.
+- It's the plan itself whenever that's still best, and otherwise the link's replacement or challenger.
+
 **Where the proofs stop.** They take the claims of Stet's own libraries as given, and don't cover running out of memory. Which of a detour's new links is its bridge, and that the lowest wins among detours that still tie, is proved only in terms of the package's own searches. That this matches the words of NOTES.md is tested against a list of all routes.
 
-**Only tested:** which `RouteError` or `TreeError` a refusal has, the node or link that it names, and every refusal's message. The speed is only measured. The tests also compare small graphs with a list of all their routes and trees, and larger ones with solving again by the standard library. They don't rely on the claims' words.
+**Only tested:** which `RouteError` or `TreeError` a refusal has, the node or link that it names, and every refusal's message. So is that a watch has the same findings as an assessment, and refuses a plan for the same reason. The speed is only measured. The tests also compare small graphs with a list of all their routes and trees, and larger ones with solving again by the standard library. They don't rely on the claims' words.
 
 No rule is left to a check at run time.
