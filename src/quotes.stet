@@ -1,12 +1,15 @@
-// The best plan once one link has a new price.
+// The best plan once links have new prices.
 part of detour
 
-pub type QuoteError = no_such_link(Int) | negative_price | prices_too_large
+pub data NewPrice { link: Int, price: Int }
+
+pub type QuoteError = no_such_link(Int) | named_twice(Int) | negative_price | prices_too_large
 
 QuoteError is Shown {
   fn text(self) -> Text {
     match self {
       :no_such_link(link) => "there's no link {link}"
+      :named_twice(link) => "the quote names link {link} twice"
       :negative_price => "the quote is negative, which routes don't allow"
       :prices_too_large =>
         "with the quote, the prices, without their signs, add up to more than {max_total_price}"
@@ -25,6 +28,7 @@ pub fn Watch.quote(self, link: Int, price: Int) -> Plan fails QuoteError {
 
   claim succeeds == (is_link and @problem.allows(price) and is_within_limit)
   claim if fails :no_such_link(number) { number == link and not is_link }
+  claim never fails :named_twice(_)
   claim if fails :negative_price { is_link and not @problem.allows(price) }
   claim if fails :prices_too_large { is_link and @problem.allows(price) and not is_within_limit }
 
@@ -69,4 +73,51 @@ fn Watch.best_at(self, link: Int, price: Int) -> Plan {
   }
 
   @report.plan
+}
+
+// Returns the best plan and its cost, if these links had these prices and the others kept theirs.
+// That's the plan itself if it's still best, even if another ties with it.
+//
+// It builds the graph and solves it again. The ranges are no shortcut, since each is for one link
+// alone: prices that are all within their ranges can together make another plan cheaper.
+pub fn Watch.quote_several(self, prices: [NewPrice]) -> Plan fails QuoteError {
+  // Solving again might choose another of the plans that tie.
+  if prices is [only] { return @quote(only.link, only.price) }
+
+  check_named_links(prices, @links.size)
+  if @report.kind is :route(_) and prices.any(new => new.price < 0) { fail :negative_price }
+
+  var links = copy @links
+  for new in prices { links[new.link].price = new.price }
+
+  // Only the prices have changed, so nothing else can be wrong with the graph.
+  quoted = Graph(@node_count, links) catch _ { fail :prices_too_large }
+  @best_in(quoted)
+}
+
+// Refuses the lowest link that isn't in the graph, or else the lowest that's named twice.
+fn check_named_links(prices: [NewPrice], link_count: Size) fails QuoteError {
+  var named = prices.map(new => new.link)
+  named.sort_by_int(link => link)
+  for link in named {
+    if not 0 <= link < link_count { fail :no_such_link(link) }
+  }
+
+  for at in 1..named.size {
+    if named[at - 1] == named[at] { fail :named_twice(named[at]) }
+  }
+}
+
+// The best plan in a graph that differs from the watched one only in its prices.
+fn Watch.best_in(self, quoted: Graph) -> Plan {
+  solved = match @report.kind {
+    :tree => quoted.cheapest_tree()
+    :route(detours) => quoted.shortest_route(detours.from, detours.to) catch _ {
+      panic("the trip is the same, and no price is negative")
+    }
+  }
+
+  best = solved else panic("the plan is still a plan")
+  cost = @report.plan.links.sum(number => i128(quoted.links[number].price))
+  if cost == best.cost { Plan { links: @report.plan.links, cost: best.cost } } else { best }
 }

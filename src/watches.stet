@@ -44,6 +44,7 @@ pub type Watch {
   pub readonly report: Report,
   pub readonly spares: List<Spare>,
   ranks: Map<Int, Int>,  // For each spare link, its index in `spares`.
+  node_count: Size,
   links: List<Link>,
   total: Int,  // The sum of all the prices, without their signs.
   pub readonly problem: ProofOnly<Problem>,
@@ -51,16 +52,19 @@ pub type Watch {
   claim lists_spares(@problem.graph.links, @report.plan.links, @spares) and are_ranked(@spares)
   claim every rank, spare in @spares { @ranks.get(spare.link) == rank }
   claim every link, rank in @ranks { @spares.get(rank)?.link == link }
+  claim @node_count == @problem.graph.node_count
   claim @links == @problem.graph.links and @total == total_price(@links)
   claim @problem.is_reported(@report)
   claim every spare in @spares { @problem.is_spare(@report, spare) }
 
 fn Watch.new(
+  node_count: Size,
   links: [Link],
   take report: Report,
   take spares: List<Spare>,
   problem: ProofOnly<Problem>,
 ) -> Watch {
+  proved require node_count == problem.graph.node_count
   proved require links == problem.graph.links and problem.is_reported(report)
   proved require lists_spares(links, report.plan.links, spares)
   proved require every spare in spares { problem.is_spare(report, spare) }
@@ -76,7 +80,7 @@ fn Watch.new(
   }
 
   total = Int(links.sum(link => i128(link.price).abs()))
-  Watch { report, spares, ranks, links, total, problem }
+  Watch { report, spares, ranks, node_count, links, total, problem }
 }
 
 // Returns none if the plan uses the link, or the graph doesn't have it.

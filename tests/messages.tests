@@ -30,6 +30,7 @@ test "the refusal of a plan that isn't the best says what the best costs" {
 
 test "a quote's refusal says which reason applies" {
   expect "{QuoteError.no_such_link(6)}" == "there's no link 6"
+  expect "{QuoteError.named_twice(4)}" == "the quote names link 4 twice"
   expect "{QuoteError.negative_price}" == "the quote is negative, which routes don't allow"
   expect "{QuoteError.prices_too_large}"
     == "with the quote, the prices, without their signs, add up to more than 4611686018427387903"
