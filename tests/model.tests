@@ -1,5 +1,5 @@
 // Slow, plain answers to test the package against. Nothing here calls its algorithms.
-import detour { Finding, Graph, Link, Report, Spare, Watch }
+import detour { Finding, Graph, Link, NewPrice, Report, Spare, Watch }
 import random
 
 pub fn graph_of(node_count: Size, links: [(Int, Int, Int)]) -> Graph {
@@ -104,6 +104,25 @@ pub fn repriced(links: [Link], link: Int, price: Int) -> List<Link> {
   var quoted = copy links
   quoted[link].price = price
   quoted
+}
+
+pub fn repriced_all(links: [Link], prices: [NewPrice]) -> List<Link> {
+  var quoted = copy links
+  for new in prices { quoted = repriced(quoted, new.link, new.price) }
+  quoted
+}
+
+// New prices for some of the links, in any order. They're near today's, so ties stay common.
+pub fn random_prices(edit rng: random.Rng, links: [Link], floor: Int) -> List<NewPrice> {
+  (share, spread) = (rng.float(), [1, 3, 30][rng.below(3)])
+  var prices = List<NewPrice>()
+  for number, link in links {
+    price = rng.between(max(link.price - spread, floor), link.price + spread)
+    if rng.chance(share) { prices.push(NewPrice { link: number, price }) }
+  }
+
+  rng.shuffle(edit prices)
+  prices
 }
 
 // Compares a report with a list of all the plans that there are.

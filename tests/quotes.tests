@@ -1,6 +1,9 @@
 import detour { Link, NewPrice, Plan, Watch, max_total_price }
 import random
-import ./model { all_routes, all_trees, cost_of, graph_of, least_cost, random_graph, repriced }
+import ./model {
+  all_routes, all_trees, cost_of, graph_of, least_cost, random_graph, random_prices, repriced,
+  repriced_all,
+}
 
 fn watched_route() -> Watch {
   graph = graph_of(5, [(0, 1, 2), (1, 2, 3), (0, 2, 9), (2, 3, 1), (1, 3, 5), (1, 4, 1)])
@@ -76,6 +79,7 @@ fn expect_right_quotes(links: [Link], plans: [List<Int>], floor: Int, watch: Wat
       (quoted, answer) = (repriced(links, link, price), watch.quote(link, price))
       expect answer.cost == least_cost(quoted, plans)
       expect answer.cost == cost_of(quoted, answer.links)
+      expect quote_of(watch, [(link, price)]) == answer
 
       instead = if plan.has(link) { watch.report.without(link) } else { watch.challenger(link) }
       expect answer.links
@@ -170,4 +174,65 @@ test "a plan with no links is the answer to any quote that's allowed" {
   expect quote_of(loops.watch_route(0, 0, []), [(0, 0), (1, 0)]) == nothing
   expect quote_of(loops.watch_tree([]), [(0, -5), (1, 0)]) == nothing
   expect quote_of(graph_of(0, []).watch_tree([]), []) == nothing
+}
+
+test "a quote that names one link is refused as it is alone" {
+  watch = watched_route()
+  expect quote_of(watch, [(6, -1)]) fails :no_such_link(6)
+  expect quote_of(watch, [(4, Int.min_value())]) fails :negative_price
+  expect quote_of(watch, [(2, (1 << 62) - 12)]) fails :prices_too_large
+}
+
+// Asks one watch many quotes, each in two orders. `plans` has all that there are, and a tree's
+// links are in order of their numbers.
+fn expect_right_quotes_of_several(
+  edit rng: random.Rng,
+  links: [Link],
+  plans: [List<Int>],
+  is_tree: Bool,
+  watch: Watch,
+) {
+  plan = watch.report.plan
+  for _ in 0..10 {
+    var prices = random_prices(edit rng, links, if is_tree { -1_000 } else { 0 })
+    (quoted, answer) = (repriced_all(links, prices), watch.quote_several(prices))
+    expect plans.has(if is_tree { answer.links.sorted() } else { answer.links })
+    expect answer.cost == least_cost(quoted, plans) and answer.cost == cost_of(quoted, answer.links)
+    expect answer.links == plan.links or answer.cost < cost_of(quoted, plan.links)
+
+    rng.shuffle(edit prices)
+    expect watch.quote_several(prices) == answer
+  }
+
+  expect watch.quote_several([]) == plan
+}
+
+test "a quote for several links gives the cheapest of all routes, in any order" (seed: u32) {
+  var rng = random.new(seed)
+  graph = random_graph(edit rng, 7, 0)
+  for to in 0..graph.node_count {
+    routes = all_routes(graph.links, 0, to)
+    route = any_best(edit rng, graph.links, routes) else continue
+    expect_right_quotes_of_several(
+      edit rng,
+      graph.links,
+      routes,
+      false,
+      graph.watch_route(0, to, route),
+    )
+  }
+}
+
+test "a quote for several links gives the cheapest of all trees, in any order" (seed: u32) {
+  var rng = random.new(seed)
+  graph = random_graph(edit rng, 6, -2)
+  trees = all_trees(graph)
+  tree = any_best(edit rng, graph.links, trees) else return
+  expect_right_quotes_of_several(edit rng, graph.links, trees, true, graph.watch_tree(tree))
+}
+
+// One of the plans that tie for best, which may not be the one that the package would find.
+fn any_best(edit rng: random.Rng, links: [Link], plans: [List<Int>]) -> List<Int>? {
+  least = least_cost(links, plans)
+  rng.choice(plans.filter(plan => cost_of(links, plan) == least))
 }

@@ -1,9 +1,11 @@
 // Graphs that are too large to list every plan of are solved again without each link, or at
-// its new price, by the standard library's algorithms.
+// new prices, by the standard library's algorithms.
 import detour { Graph, Link, max_total_price }
 import graph { Network }
 import random
-import ./model { cost_of, graph_of, is_spanning_tree, random_graph, repriced }
+import ./model {
+  cost_of, graph_of, is_spanning_tree, random_graph, random_prices, repriced, repriced_all,
+}
 
 // The graph without one link, in the library's form.
 fn network_without(whole: Graph, failed: Int) -> (Network, List<u32>) {
@@ -103,6 +105,27 @@ test "a quote on a tree costs what solving again gives" (seed: u32) {
     expect answer.cost == network.minimum_spanning_tree(prices).sum(used => Int(prices[used]))
     expect answer.cost == cost_of(quoted, answer.links) and is_spanning_tree(whole, answer.links)
   }
+}
+
+test "a quote for several links costs what solving again gives" (seed: u32) {
+  var rng = random.new(seed)
+  whole = connected_graph(edit rng)
+  new_prices = random_prices(edit rng, whole.links, 0)
+  quoted = repriced_all(whole.links, new_prices)
+  (network, prices) = network_of(whole.node_count, quoted)
+
+  (from, to) = (rng.below(whole.node_count), rng.below(whole.node_count))
+  route = whole.shortest_route(from, to) else panic("the graph is connected")
+  new_route = whole.watch_route(from, to, route.links).quote_several(new_prices)
+  expect new_route.cost == network.shortest_paths([from], prices).cost(to)
+  expect new_route.cost == cost_of(quoted, new_route.links)
+  expect_route(quoted, from, to, new_route.links)
+
+  tree = whole.cheapest_tree() else panic("the graph is connected")
+  new_tree = whole.watch_tree(tree.links).quote_several(new_prices)
+  expect new_tree.cost == network.minimum_spanning_tree(prices).sum(used => Int(prices[used]))
+  expect new_tree.cost == cost_of(quoted, new_tree.links)
+    and is_spanning_tree(whole, new_tree.links)
 }
 
 test "the largest prices don't overflow" {
