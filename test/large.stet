@@ -1,6 +1,6 @@
 // Runs large graphs through the package, and prints how long each takes. The shapes are the ones
 // that would take hours if each link were solved again by itself, or each cut were climbed afresh.
-import detour { Graph, Link, Plan, Report, Rival, Watch }
+import detour { Graph, Link, NewPrice, Plan, Report, Rival, Watch }
 import random
 
 // Two rails that are joined by rungs, so that the route is long and the tree is deep. Each link
@@ -130,11 +130,29 @@ fn measure_line() {
     check_spare(tree_watch, at, 1, Rival { margin: 599_999, displaces: at })
   }
 
+  discounts = List.filled_by(500_000, at => NewPrice { link: 999_999 + at, price: 400_000 })
+  measure_quote("route", route_watch, discounts, Plan {
+    links: [999_999, 499_999, 1_499_998],
+    cost: 800_001,
+  })
+
+  measure_quote("tree", tree_watch, discounts, Plan { links: line, cost: 999_999 })
+
   // The answers are short, so these would take hours if each looked at the whole graph.
   short = graph.watch_route(0, 1, [0])
   for link in 0..graph.links.size {
     if short.quote(link, 2).links.size != 1 { panic("link {link} changes a one-link route") }
   }
+}
+
+fn measure_quote(kind: Str, watch: Watch, prices: [NewPrice], expected: Plan) {
+  start = Clock.monotonic()
+  answer = watch.quote_several(prices)
+  took = Clock.monotonic() - start
+  Console.print("  a quote for {prices.size} links took {took.ms()} ms for the {kind}")
+
+  if took >= 10s { panic("a quote took 10 seconds") }
+  if answer != expected { panic("a quote for several links gives the wrong {kind}") }
 }
 
 fn check_spare(watch: Watch, at: Int, lowest: Int, rival: Rival) {
