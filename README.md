@@ -1,11 +1,11 @@
 # detour
 
-A Stet package that says how fragile a best plan is. Give it an undirected graph with prices, and a shortest route or a minimum spanning tree. For each link of that plan, it finds the link that bridges the gap if it fails, the extra cost, and the range of prices over which the plan stays best. The links come ranked by how much they'd be missed. It can also watch the spare links, those that the plan doesn't use, and give the best plan when any link is quoted a new price.
+A Stet package that says how fragile a best plan is. Give it an undirected graph with prices, and a shortest route or a minimum spanning tree. For each link of that plan, it finds the link that bridges the gap if it fails, the extra cost, and the range of prices over which the plan stays best. The links come ranked by how much they'd be missed. It can also watch the spare links, those that the plan doesn't use, and give the best plan when one link or several are quoted new prices.
 
 Add it to your project with `stet add PATH/TO/detour local/detour`, and then:
 
 ```stet
-import local/detour { Graph, Link }
+import local/detour { Graph, Link, NewPrice }
 
 fn main() {
   // Nodes are numbered from 0, and a link's number is its index in this list.
@@ -38,6 +38,10 @@ fn main() {
 
   best = watch.quote(2, 4)
   Console.print("with link 2 at 4: {best.links}, for {best.cost}")
+
+  // New prices for several links at once.
+  both = watch.quote_several([NewPrice { link: 1, price: 6 }, NewPrice { link: 2, price: 7 }])
+  Console.print("with link 1 at 6 and link 2 at 7: {both.links}, for {both.cost}")
 }
 ```
 ```text
@@ -47,6 +51,7 @@ link 1: use 2, for 4 more
 without link 1: [2, 3]
 link 2 wins if it falls by over 4
 with link 2 at 4: [2, 3], for 5
+with link 1 at 6 and link 2 at 7: [2, 3], for 8
 ```
 
 demo/main.stet is a longer program, which also shows price ranges, a challenger, a tree and a refusal.
@@ -69,6 +74,7 @@ demo/main.stet is a longer program, which also shows price ranges, a challenger,
 | `watch.spare(link)` | One spare link's entry, or none for any other number. |
 | `watch.challenger(link)` | The whole cheapest plan that uses a rival, at today's prices, or none for any other number. |
 | `watch.quote(link, price)` | The whole best plan and its cost, if any one link had that price. It changes nothing. It fails with a `QuoteError` if the link isn't in the graph, or else if a route's price is negative, or else if the graph's prices would be over their limit. |
+| `watch.quote_several(prices)` | The same for a list of `NewPrice { link, price }`, in any order. It fails with a `QuoteError` if a link isn't in the graph, or else if one is named twice, or else if a route's price is negative, or else if the graph's prices would be over their limit with all the new ones in place. The first two name the lowest such link. |
 
 Both assessments refuse a plan that isn't the best with `NotOptimal { cheaper }`, which holds a best one. A plan that ties for best is accepted.
 
@@ -76,7 +82,9 @@ A finding's `prices` has a `lowest` and a `highest`. Both are included, and none
 
 A spare link's `prices` has no upper end. Its `standing` is `:harmless` if no price would make another plan cheaper, and its range then starts at 0 for a route, and has no lower end for a tree. Otherwise it's `:rival(Rival { margin, displaces })`. The margin is its price less the lower end of its range, and its challenger costs that much more than the plan. In a tree, `displaces` is the link whose place it would take. For a route, that's none.
 
-Within a link's range, a quote gives the plan itself, even if another ties. Above a used link's range it gives the replacement, and below a rival's range the challenger.
+Within a link's range, a quote for that link gives the plan itself, even if another ties. Above a used link's range it gives the replacement, and below a rival's range the challenger.
+
+A quote for several links gives the plan itself if that's still best, even if another ties, and otherwise a best plan at the new prices. **Ranges don't combine:** prices that are each within range can together make another plan cheaper, as links 1 and 2 do above, and the answer is then that cheaper plan. A list of one link has the same answer as `quote`, and an empty list gives the plan at today's cost.
 
 Prices are whole numbers, so that costs are exact: use cents or millimeters. Without their signs, a graph's prices may add up to 2^62 - 1. They can be negative for a tree, but not for a route.
 
@@ -86,7 +94,9 @@ All the links share the work: two searches for a route, and one pass over the sp
 
 A route's report keeps a copy of the links and both searches, so that `without` can spell out a detour. On a graph of that size it holds about 120 MB, however short the route is. If you assess many routes, keep each one's `ranked` and the detours that you need, and drop the report.
 
-A watch takes O(m log m) time too, however long the route or deep the tree. On a graph of that size it takes one to four seconds with its assessment, and holds about 330 MB for a route or 230 MB for a tree. After that, a quote or a challenger takes time in proportion to the plan that it returns. An assessment alone does none of this work.
+A watch takes O(m log m) time too, however long the route or deep the tree. On a graph of that size it takes one to four seconds with its assessment, and holds about 330 MB for a route or 230 MB for a tree. After that, a quote for one link or a challenger takes time in proportion to the plan that it returns. An assessment alone does none of this work.
+
+A quote for several links builds the graph again at the new prices and solves it, so it takes as much time and memory as that does.
 
 Every node takes memory even if no link touches it: 24 bytes in the graph, and 80 more in a route's report. So number your nodes from 0 without gaps, and don't use ids from a database or a map as they are.
 

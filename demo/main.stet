@@ -1,7 +1,8 @@
 // A program that uses the package. It asks which roads a valley would miss most, first on the way
 // from the harbor to the mine, and then among those that are cheapest to keep clear of snow. It
-// also asks which of the other roads would be worth taking at a lower price.
-import detour { Graph, Link, NotOptimal, Report, Watch }
+// also asks which of the other roads would be worth taking at a lower price, and what to do when
+// several prices change at once.
+import detour { Graph, Link, NewPrice, NotOptimal, Report, Watch }
 
 const towns: List<Text> = ["Harbor", "Mill", "Ford", "Abbey", "Pass", "Mine"]
 
@@ -49,6 +50,12 @@ fn print_watch_list(title: Str, watch: Watch) {
   }
 }
 
+fn print_quote(watch: Watch, prices: [NewPrice]) {
+  terms = prices.map(new => "{road_name(new.link)} at {new.price}").join(" and ")
+  best = watch.quote_several(prices)
+  Console.print("With {terms}, take {road_names(best.links)}, at {best.cost}.")
+}
+
 fn main() {
   valley = Graph(towns.size, roads)
   (harbor, mine) = (0, 5)
@@ -73,10 +80,14 @@ fn main() {
   offer = watch.quote(4, 3)
   Console.print("With {road_name(4)} at 3, take {road_names(offer.links)}, at {offer.cost}.")
 
+  // Neither of these prices would change the route alone, but together they do.
+  print_quote(watch, [NewPrice { link: 2, price: 8 }, NewPrice { link: 6, price: 5 }])
+
   // A watch comes with its plan's report, so there's no need to assess the plan too.
   if valley.cheapest_tree() is some(tree) {
     clearing = valley.watch_tree(tree.links)
     print_report("The tree", clearing.report)
     print_watch_list("The tree", clearing)
+    print_quote(clearing, [NewPrice { link: 0, price: 10 }, NewPrice { link: 6, price: 4 }])
   }
 }

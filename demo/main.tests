@@ -18,6 +18,7 @@ test "the demo prints the valley's reports" {
       Abbey-Ford (2) is harmless
     The best way by Abbey-Pass is Harbor-Abbey, Abbey-Pass, Pass-Mine, at 23.
     With Harbor-Abbey at 3, take Harbor-Abbey, Abbey-Ford, Ford-Pass, Pass-Mine, at 16.
+    With Ford-Pass at 8 and Abbey-Pass at 5, take Harbor-Abbey, Abbey-Pass, Pass-Mine, at 20.
     The tree costs 20.
       Pass-Mine (6) is indispensable
       Mill-Ford (3) is worth up to 9. Harbor-Abbey bridges it for 6 more
@@ -27,6 +28,7 @@ test "the demo prints the valley's reports" {
     The tree's spare roads:
       Abbey-Pass (8) wins if it falls by more than 3, in place of Ford-Pass
       Harbor-Abbey (9) wins if it falls by more than 5, in place of Harbor-Mill
+    With Harbor-Mill at 10 and Abbey-Pass at 4, take Abbey-Ford, Mill-Ford, Abbey-Pass, Pass-Mine, Harbor-Abbey, at 24.
 
     """
 }
