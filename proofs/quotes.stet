@@ -65,3 +65,42 @@ proof fn quoted_cost_fits(problem: Problem, plan: [Int], link: Int, price: Int) 
   quoted = links.with_item_at(link, Link { ..links[link], price })
   distinct_links_fit(quoted, plan)
 }
+
+// The terms for one new price and for several agree.
+proof fn one_new_price(links: [Link], new: NewPrice) {
+  spec quoted = repriced(links, [new])
+
+  claim if 0 <= new.link < links.size {
+    total_price(quoted) == total_price_at(links, new.link, new.price) and every plan: List<Int> {
+      cost_of(quoted, plan) == cost_at(links, plan, new.link, new.price)
+    }
+  }
+}
+
+proof fn route_ignores_prices(links: [Link], quoted: [Link], from: Int, to: Int, route: [Int]) {
+  require have_same_ends(links, quoted)
+  claim is_route(links, from, to, route) == is_route(quoted, from, to, route)
+  claim stops_of(links, from, route) == stops_of(quoted, from, route)
+  decreases route.size
+
+  if route.last() is some(last) {
+    route_ignores_prices(links, quoted, from, across(links, last, to), route[..route.size - 1])
+  }
+}
+
+// New prices change what the plans cost, but not which plans there are.
+proof fn plans_ignore_prices(problem: Problem, quoted: Graph) {
+  spec again = Problem { graph: quoted, trip: problem.trip }
+
+  require quoted.node_count == problem.graph.node_count
+  require have_same_ends(problem.graph.links, quoted.links)
+
+  claim every plan: List<Int> {
+    again.is_plan(plan) == problem.is_plan(plan)
+      and again.is_simple_plan(plan) == problem.is_simple_plan(plan)
+  } by {
+    if problem.trip is some((from, to)) {
+      route_ignores_prices(problem.graph.links, quoted.links, from, to, plan)
+    }
+  }
+}

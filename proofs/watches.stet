@@ -4,7 +4,8 @@ part of detour
 // What an assessment claims of its report.
 spec fn Problem.is_reported(self, report: Report) -> Bool {
   links = @graph.links
-  (report.kind is :tree) == (@trip is none)
+  @trip == report.kind.trip()
+    and (if @trip is some((from, to)) { @graph.allows_trip(from, to) } else { true })
     and (every link in links { @allows(link.price) })
     and @is_simple_plan(report.plan.links)
     and report.describes(links, report.plan.links)
@@ -12,6 +13,11 @@ spec fn Problem.is_reported(self, report: Report) -> Bool {
     and every other: List<Int> {
       if @is_plan(other) { report.withstands(links, other) }
     }
+}
+
+spec fn PlanKind.trip(self) -> (Int, Int)? {
+  :route(detours) = self else return none
+  (detours.from, detours.to)
 }
 
 spec fn Problem.is_finding(self, report: Report, finding: Finding) -> Bool {

@@ -81,14 +81,39 @@ fn Watch.best_at(self, link: Int, price: Int) -> Plan {
 // It builds the graph and solves it again. The ranges are no shortcut, since each is for one link
 // alone: prices that are all within their ranges can together make another plan cheaper.
 pub fn Watch.quote_several(self, prices: [NewPrice]) -> Plan fails QuoteError {
+  spec link_count = @problem.graph.links.size
+  spec new_links = repriced(@problem.graph.links, prices)
+  spec are_links = every new in prices { 0 <= new.link < link_count }
+  spec are_distinct = every new in prices { times_named(prices, new.link) == 1 }
+  spec are_allowed = every new in prices { @problem.allows(new.price) }
+  spec is_within_limit = total_price(new_links) < 1 << 62
+
+  claim succeeds == (are_links and are_distinct and are_allowed and is_within_limit)
+  claim if fails :no_such_link(link) { is_lowest_missing(prices, link_count, link) }
+  claim if fails :named_twice(link) { are_links and is_lowest_repeat(prices, link) }
+  claim if fails :negative_price { are_links and are_distinct and not are_allowed }
+  claim if fails :prices_too_large {
+    are_links and are_distinct and are_allowed and not is_within_limit
+  }
+
+  claim if succeeds { @is_best_answer(new_links, result) }
+  claim if succeeds and prices is [only] { @answers_with(only.link, only.price, result.links) }
+
   // Solving again might choose another of the plans that tie.
-  if prices is [only] { return @quote(only.link, only.price) }
+  if prices is [only] {
+    proof one_new_price(@problem.graph.links, only)
+    return @quote(only.link, only.price)
+  }
 
   check_named_links(prices, @links.size)
   if @report.kind is :route(_) and prices.any(new => new.price < 0) { fail :negative_price }
 
   var links = copy @links
-  for new in prices { links[new.link].price = new.price }
+  for at, new in prices {
+    invariant links == repriced(@links, prices[..at])
+
+    links[new.link].price = new.price
+  }
 
   // Only the prices have changed, so nothing else can be wrong with the graph.
   quoted = Graph(@node_count, links) catch _ { fail :prices_too_large }
@@ -97,6 +122,14 @@ pub fn Watch.quote_several(self, prices: [NewPrice]) -> Plan fails QuoteError {
 
 // Refuses the lowest link that isn't in the graph, or else the lowest that's named twice.
 fn check_named_links(prices: [NewPrice], link_count: Size) fails QuoteError {
+  spec are_links = every new in prices { 0 <= new.link < link_count }
+
+  claim succeeds == (are_links and every new in prices { times_named(prices, new.link) == 1 })
+  claim if fails :no_such_link(link) { is_lowest_missing(prices, link_count, link) }
+  claim if fails :named_twice(link) { are_links and is_lowest_repeat(prices, link) }
+  claim never fails :negative_price
+  claim never fails :prices_too_large
+
   var named = prices.map(new => new.link)
   named.sort_by_int(link => link)
   for link in named {
@@ -110,6 +143,11 @@ fn check_named_links(prices: [NewPrice], link_count: Size) fails QuoteError {
 
 // The best plan in a graph that differs from the watched one only in its prices.
 fn Watch.best_in(self, quoted: Graph) -> Plan {
+  proved require quoted.node_count == @node_count and have_same_ends(@links, quoted.links)
+  proved require every link in quoted.links { @problem.allows(link.price) }
+  claim @is_best_answer(quoted.links, result)
+
+  proof plans_ignore_prices(@problem, quoted)
   solved = match @report.kind {
     :tree => quoted.cheapest_tree()
     :route(detours) => quoted.shortest_route(detours.from, detours.to) catch _ {
@@ -118,6 +156,7 @@ fn Watch.best_in(self, quoted: Graph) -> Plan {
   }
 
   best = solved else panic("the plan is still a plan")
+  proof simple_plan_is_distinct(@problem, @report.plan.links)
   cost = @report.plan.links.sum(number => i128(quoted.links[number].price))
   if cost == best.cost { Plan { links: @report.plan.links, cost: best.cost } } else { best }
 }

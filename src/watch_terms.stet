@@ -112,3 +112,57 @@ pub spec fn Watch.answers_with(self, link: Int, price: Int, answer: [Int]) -> Bo
         or (spare.standing is :rival(rival) and answer == @report.links_with(link, rival))
     }
 }
+
+// The links with a quote's prices in place. The claims say all that matters of it.
+pub spec fn repriced(links: [Link], prices: [NewPrice]) -> [Link] {
+  claim have_same_ends(links, result)
+  claim every number in 0..links.size {
+    if times_named(prices, number) == 0 {
+      result[number].price == links[number].price
+    } else {
+      any new in prices { new.link == number and result[number].price == new.price }
+    }
+  }
+
+  last = prices.last() else return links
+  before = repriced(links, prices[..prices.size - 1])
+  link = before.get(last.link) else return before
+  before.with_item_at(last.link, Link { ..link, price: last.price })
+}
+
+pub spec fn have_same_ends(links: [Link], others: [Link]) -> Bool {
+  links.size == others.size
+    and every number, link in links { link.a == others[number].a and link.b == others[number].b }
+}
+
+pub spec fn times_named(prices: [NewPrice], link: Int) -> Int {
+  prices.count(new => new.link == link)
+}
+
+// Whether this is the lowest number that a quote names and the graph doesn't have.
+pub spec fn is_lowest_missing(prices: [NewPrice], link_count: Int, link: Int) -> Bool {
+  times_named(prices, link) > 0
+    and not 0 <= link < link_count
+    and every new in prices { new.link >= link or 0 <= new.link < link_count }
+}
+
+pub spec fn is_lowest_repeat(prices: [NewPrice], link: Int) -> Bool {
+  times_named(prices, link) > 1
+    and every new in prices { new.link >= link or times_named(prices, new.link) == 1 }
+}
+
+// Whether no other plan would be cheaper, if the links had the prices in `quoted`.
+pub spec fn Problem.is_best_with(self, plan: [Int], quoted: [Link]) -> Bool {
+  every other: List<Int> {
+    if @is_plan(other) { cost_of(quoted, other) >= cost_of(quoted, plan) }
+  }
+}
+
+// Whether an answer is what solving again at the prices in `quoted` would give, and is the plan
+// itself for as long as that's best.
+pub spec fn Watch.is_best_answer(self, quoted: [Link], answer: Plan) -> Bool {
+  @problem.is_simple_plan(answer.links)
+    and answer.cost == cost_of(quoted, answer.links)
+    and @problem.is_best_with(answer.links, quoted)
+    and (answer.links == @report.plan.links or answer.cost < cost_of(quoted, @report.plan.links))
+}

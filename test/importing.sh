@@ -22,7 +22,7 @@ cat >src/main.stet <<'END'
 must not panic
 must terminate
 
-import local/detour { Graph, Link, Report, Watch }
+import local/detour { Graph, Link, NewPrice, Report, Watch }
 
 fn print_report(report: Report, link: Int) {
   if report.finding(link) is some(finding) { Console.print("{finding.prices.has(0)}") }
@@ -33,6 +33,8 @@ fn print_watch(watch: Watch, link: Int) {
   if watch.spare(link) is some(spare) { Console.print("{spare.prices.has(0)}") }
   if watch.challenger(link) is some(plan) { Console.print("{plan.links}") }
   Console.print("{watch.quote(link, link).links}")
+  prices = List.filled_by(Env.args().size, price => NewPrice { link: price / 2, price })
+  Console.print("{watch.quote_several(prices).links}")
 }
 
 fn main() {
