@@ -1,4 +1,4 @@
-// Why the answer to a quote is the best plan at that price.
+// Why the answer to a quote is the best plan at its new prices.
 part of detour
 
 // Within a used link's range the plan is best. Above it the replacement is, and the plan isn't.
@@ -77,6 +77,27 @@ proof fn one_new_price(links: [Link], new: NewPrice) {
   }
 }
 
+// Sorting puts repeats side by side. `at` is the first link to equal the one before, or the end.
+proof fn first_repeat_is_lowest(prices: [NewPrice], named: [Int], at: Int) {
+  require named.sorted((a, b) => a < b), every new in prices { named.has(new.link) }
+  require every link: Int { named.count_of(link) == times_named(prices, link) }
+  require 0 <= at <= named.size, every done in 1..at { named[done - 1] != named[done] }
+  require at == named.size or (at > 0 and named[at - 1] == named[at])
+
+  claim if at == named.size { names_each_once(prices) } else { is_lowest_repeat(prices, named[at]) }
+
+  prove every new in prices {
+    if at == named.size or new.link < named[at] { named.count_of(new.link) == 1 }
+  } by {
+    if named.find(new.link) is some(place) {
+      prove every other, link in named { other == place or link != new.link }
+      prove not named.without(place).has(new.link)
+    }
+  }
+
+  if at < named.size { prove named.without(at).has(named[at]) }
+}
+
 proof fn route_ignores_prices(links: [Link], quoted: [Link], from: Int, to: Int, route: [Int]) {
   require have_same_ends(links, quoted)
   claim is_route(links, from, to, route) == is_route(quoted, from, to, route)
@@ -102,5 +123,53 @@ proof fn plans_ignore_prices(problem: Problem, quoted: Graph) {
     if problem.trip is some((from, to)) {
       route_ignores_prices(problem.graph.links, quoted.links, from, to, plan)
     }
+  }
+}
+
+// Two quotes that differ only in their order have the same answer, or the same refusal.
+pub proof fn order_makes_no_difference(
+  watch: Watch,
+  prices: List<NewPrice>,
+  shuffled: List<NewPrice>,
+) {
+  require is_permutation(prices, shuffled)
+
+  claim if watch.quote_several(prices) returns answer { watch.quote_several(shuffled) == answer }
+  claim if watch.quote_several(prices) fails refusal { watch.quote_several(shuffled) fails refusal }
+
+  repricing_ignores_order(watch.links, prices, shuffled)
+  refusals_ignore_order(watch.problem, prices, shuffled)
+}
+
+proof fn repricing_ignores_order(links: [Link], prices: [NewPrice], shuffled: [NewPrice]) {
+  require is_permutation(prices, shuffled)
+  claim if names_each_once(prices) { repriced(links, prices) == repriced(links, shuffled) }
+}
+
+// The same reason applies in either order, and names the same link.
+proof fn refusals_ignore_order(problem: Problem, prices: [NewPrice], shuffled: [NewPrice]) {
+  spec link_count = problem.graph.links.size
+
+  require is_permutation(prices, shuffled)
+
+  claim problem.accepts(prices) == problem.accepts(shuffled)
+  claim every reason: QuoteError, other: QuoteError {
+    if problem.refuses(prices, reason) and problem.refuses(shuffled, other) { reason == other }
+  }
+
+  repricing_ignores_order(problem.graph.links, prices, shuffled)
+  prove every link: Int { times_named(prices, link) == times_named(shuffled, link) }
+  prove names_only_links(prices, link_count) == names_only_links(shuffled, link_count)
+  prove names_each_once(prices) == names_each_once(shuffled)
+  prove problem.allows_all(prices) == problem.allows_all(shuffled)
+  prove every link: Int, other: Int {
+    if is_lowest_missing(prices, link_count, link)
+        and is_lowest_missing(shuffled, link_count, other) {
+      link == other
+    }
+  }
+
+  prove every link: Int, other: Int {
+    if is_lowest_repeat(prices, link) and is_lowest_repeat(shuffled, other) { link == other }
   }
 }

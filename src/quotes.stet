@@ -81,23 +81,19 @@ fn Watch.best_at(self, link: Int, price: Int) -> Plan {
 // It builds the graph and solves it again. The ranges are no shortcut, since each is for one link
 // alone: prices that are all within their ranges can together make another plan cheaper.
 pub fn Watch.quote_several(self, prices: [NewPrice]) -> Plan fails QuoteError {
-  spec link_count = @problem.graph.links.size
   spec new_links = repriced(@problem.graph.links, prices)
-  spec are_links = every new in prices { 0 <= new.link < link_count }
-  spec are_distinct = every new in prices { times_named(prices, new.link) == 1 }
-  spec are_allowed = every new in prices { @problem.allows(new.price) }
-  spec is_within_limit = total_price(new_links) < 1 << 62
 
-  claim succeeds == (are_links and are_distinct and are_allowed and is_within_limit)
-  claim if fails :no_such_link(link) { is_lowest_missing(prices, link_count, link) }
-  claim if fails :named_twice(link) { are_links and is_lowest_repeat(prices, link) }
-  claim if fails :negative_price { are_links and are_distinct and not are_allowed }
-  claim if fails :prices_too_large {
-    are_links and are_distinct and are_allowed and not is_within_limit
+  claim succeeds == @problem.accepts(prices)
+  claim if fails reason { @problem.refuses(prices, reason) }
+  claim if succeeds { @is_best_answer(new_links, result) }
+
+  // One link has the answer that `quote` gives. Any other answer depends on just the new prices.
+  claim if prices is [only] and @quote(only.link, only.price) returns answer {
+    succeeds and result == answer
   }
 
-  claim if succeeds { @is_best_answer(new_links, result) }
-  claim if succeeds and prices is [only] { @answers_with(only.link, only.price, result.links) }
+  claim if prices is [only] and @quote(only.link, only.price) fails refusal { fails refusal }
+  claim if succeeds and prices.size != 1 { result == @solve_again(new_links) }
 
   // Solving again might choose another of the plans that tie.
   if prices is [only] {
@@ -115,38 +111,51 @@ pub fn Watch.quote_several(self, prices: [NewPrice]) -> Plan fails QuoteError {
     links[new.link].price = new.price
   }
 
-  // Only the prices have changed, so nothing else can be wrong with the graph.
-  quoted = Graph(@node_count, links) catch _ { fail :prices_too_large }
-  @best_in(quoted)
+  @solve_again(links)
 }
 
 // Refuses the lowest link that isn't in the graph, or else the lowest that's named twice.
 fn check_named_links(prices: [NewPrice], link_count: Size) fails QuoteError {
-  spec are_links = every new in prices { 0 <= new.link < link_count }
+  spec are_links = names_only_links(prices, link_count)
 
-  claim succeeds == (are_links and every new in prices { times_named(prices, new.link) == 1 })
+  claim succeeds == (are_links and names_each_once(prices))
   claim if fails :no_such_link(link) { is_lowest_missing(prices, link_count, link) }
   claim if fails :named_twice(link) { are_links and is_lowest_repeat(prices, link) }
   claim never fails :negative_price
   claim never fails :prices_too_large
 
   var named = prices.map(new => new.link)
+  prove every at, new in prices { named[at] == new.link and named.has(new.link) }
   named.sort_by_int(link => link)
+  prove every new in prices { named.has(new.link) }
+  prove every link: Int { named.count_of(link) == times_named(prices, link) }
   for link in named {
     if not 0 <= link < link_count { fail :no_such_link(link) }
   }
 
+  prove are_links
   for at in 1..named.size {
-    if named[at - 1] == named[at] { fail :named_twice(named[at]) }
+    invariant every done in 1..at { named[done - 1] != named[done] }
+
+    if named[at - 1] == named[at] {
+      proof first_repeat_is_lowest(prices, named, at)
+      fail :named_twice(named[at])
+    }
   }
+
+  proof first_repeat_is_lowest(prices, named, named.size)
 }
 
-// The best plan in a graph that differs from the watched one only in its prices.
-fn Watch.best_in(self, quoted: Graph) -> Plan {
-  proved require quoted.node_count == @node_count and have_same_ends(@links, quoted.links)
-  proved require every link in quoted.links { @problem.allows(link.price) }
-  claim @is_best_answer(quoted.links, result)
+// The best plan for links that differ from the watched ones only in their prices.
+fn Watch.solve_again(self, take links: List<Link>) -> Plan fails QuoteError {
+  proved require have_same_ends(@links, links)
+  proved require every link in links { @problem.allows(link.price) }
+  claim succeeds == (total_price(old links) <= max_total_price)
+  claim if fails { fails :prices_too_large }
+  claim if succeeds { @is_best_answer(old links, result) }
 
+  // Nothing but its prices can be wrong with the graph.
+  quoted = Graph(@node_count, links) catch _ { fail :prices_too_large }
   proof plans_ignore_prices(@problem, quoted)
   solved = match @report.kind {
     :tree => quoted.cheapest_tree()

@@ -113,7 +113,7 @@ pub spec fn Watch.answers_with(self, link: Int, price: Int, answer: [Int]) -> Bo
     }
 }
 
-// The links with a quote's prices in place. The claims say all that matters of it.
+// The links with a quote's prices in place.
 pub spec fn repriced(links: [Link], prices: [NewPrice]) -> [Link] {
   claim have_same_ends(links, result)
   claim every number in 0..links.size {
@@ -139,6 +139,18 @@ pub spec fn times_named(prices: [NewPrice], link: Int) -> Int {
   prices.count(new => new.link == link)
 }
 
+pub spec fn names_only_links(prices: [NewPrice], link_count: Int) -> Bool {
+  every new in prices { 0 <= new.link < link_count }
+}
+
+pub spec fn names_each_once(prices: [NewPrice]) -> Bool {
+  every new in prices { times_named(prices, new.link) == 1 }
+}
+
+pub spec fn Problem.allows_all(self, prices: [NewPrice]) -> Bool {
+  every new in prices { @allows(new.price) }
+}
+
 // Whether this is the lowest number that a quote names and the graph doesn't have.
 pub spec fn is_lowest_missing(prices: [NewPrice], link_count: Int, link: Int) -> Bool {
   times_named(prices, link) > 0
@@ -149,6 +161,25 @@ pub spec fn is_lowest_missing(prices: [NewPrice], link_count: Int, link: Int) ->
 pub spec fn is_lowest_repeat(prices: [NewPrice], link: Int) -> Bool {
   times_named(prices, link) > 1
     and every new in prices { new.link >= link or times_named(prices, new.link) == 1 }
+}
+
+pub spec fn Problem.accepts(self, prices: [NewPrice]) -> Bool {
+  names_only_links(prices, @graph.links.size)
+    and names_each_once(prices)
+    and @allows_all(prices)
+    and total_price(repriced(@graph.links, prices)) < 1 << 62
+}
+
+// Whether this is the first reason to refuse a quote that applies.
+pub spec fn Problem.refuses(self, prices: [NewPrice], reason: QuoteError) -> Bool {
+  are_links = names_only_links(prices, @graph.links.size)
+  match reason {
+    :no_such_link(link) => is_lowest_missing(prices, @graph.links.size, link)
+    :named_twice(link) => are_links and is_lowest_repeat(prices, link)
+    :negative_price => are_links and names_each_once(prices) and not @allows_all(prices)
+    :prices_too_large =>
+      are_links and names_each_once(prices) and @allows_all(prices) and not @accepts(prices)
+  }
 }
 
 // Whether no other plan would be cheaper, if the links had the prices in `quoted`.
