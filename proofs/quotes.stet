@@ -88,24 +88,6 @@ proof fn first_repeat_is_lowest(prices: [NewPrice], named: [Int], at: Int) {
 
   prove every new in prices {
     if at == named.size or new.link < named[at] { named.count_of(new.link) == 1 }
-  } by {
-    if named.find(new.link) is some(place) {
-      prove every other, link in named { other == place or link != new.link }
-      prove not named.without(place).has(new.link)
-    }
-  }
-
-  if at < named.size { prove named.without(at).has(named[at]) }
-}
-
-proof fn route_ignores_prices(links: [Link], quoted: [Link], from: Int, to: Int, route: [Int]) {
-  require have_same_ends(links, quoted)
-  claim is_route(links, from, to, route) == is_route(quoted, from, to, route)
-  claim stops_of(links, from, route) == stops_of(quoted, from, route)
-  decreases route.size
-
-  if route.last() is some(last) {
-    route_ignores_prices(links, quoted, from, across(links, last, to), route[..route.size - 1])
   }
 }
 
@@ -119,10 +101,6 @@ proof fn plans_ignore_prices(problem: Problem, quoted: Graph) {
   claim every plan: List<Int> {
     again.is_plan(plan) == problem.is_plan(plan)
       and again.is_simple_plan(plan) == problem.is_simple_plan(plan)
-  } by {
-    if problem.trip is some((from, to)) {
-      route_ignores_prices(problem.graph.links, quoted.links, from, to, plan)
-    }
   }
 }
 

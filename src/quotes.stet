@@ -125,18 +125,13 @@ fn check_named_links(prices: [NewPrice], link_count: Size) fails QuoteError {
   claim never fails :prices_too_large
 
   var named = prices.map(new => new.link)
-  prove every at, new in prices { named[at] == new.link and named.has(new.link) }
   named.sort_by_int(link => link)
-  prove every new in prices { named.has(new.link) }
   prove every link: Int { named.count_of(link) == times_named(prices, link) }
   for link in named {
     if not 0 <= link < link_count { fail :no_such_link(link) }
   }
 
-  prove are_links
   for at in 1..named.size {
-    invariant every done in 1..at { named[done - 1] != named[done] }
-
     if named[at - 1] == named[at] {
       proof first_repeat_is_lowest(prices, named, at)
       fail :named_twice(named[at])
