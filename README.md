@@ -96,7 +96,7 @@ A route's report keeps a copy of the links and both searches, so that `without` 
 
 A watch takes O(m log m) time too, however long the route or deep the tree. On a graph of that size it takes one to four seconds with its assessment, and holds about 330 MB for a route or 230 MB for a tree. After that, a quote for one link or a challenger takes time in proportion to the plan that it returns. An assessment alone does none of this work.
 
-A quote for several links builds the graph again at the new prices and solves it, so it takes as much time and memory as that does.
+A quote for several links builds the graph again at the new prices and solves it, so it takes about as much time and memory as that does. With all two million links quoted, that was two seconds for a route, and under one for a tree.
 
 Every node takes memory even if no link touches it: 24 bytes in the graph, and 80 more in a route's report. So number your nodes from 0 without gaps, and don't use ids from a database or a map as they are.
 
@@ -129,10 +129,18 @@ These hold for every graph and every plan. src/terms.stet and src/watch_terms.st
 - A rival's challenger is a real route or spanning tree that uses it, and costs exactly the margin more than the plan. No plan that uses the link is cheaper. No other number has a challenger.
 - A route's challenger passes no node twice, and none that's as cheap has fewer links off the route. A tree's has the rival in place of the link that it displaces, and no lower link would do as well.
 
-**A quote**
+**A quote for one link**
 - It's refused exactly when the link isn't in the graph, a route's price is negative or the prices would be over their limit, and for the first of those reasons that applies.
 - Its answer is a real spanning tree, or a real route that passes no node twice. It has the right cost at the new price, and no plan is cheaper at that price.
 - It's the plan itself whenever that's still best, and otherwise the link's replacement or challenger.
+
+**A quote for several links**
+- It's refused exactly when a link isn't in the graph, a link is named twice, a route's price is negative or the prices would be over their limit with all the new ones in place, and for the first of those reasons that applies. The first two name the lowest such link.
+- Its answer is a real spanning tree, or a real route that passes no node twice. It has the right cost at the new prices, and no plan is cheaper at those prices. It's the plan itself whenever that's still best.
+- If it names just one link, it has the same answer or refusal as `quote`.
+- The order of its links makes no difference to its answer or its refusal.
+
+Neither kind of quote can change a watch, since the compiler only lets them read it.
 
 **Where the proofs stop.** They take the claims of Stet's own libraries as given, and don't cover running out of memory. Which of a detour's new links is its bridge, and that the lowest wins among detours that still tie, is proved only in terms of the package's own searches. That this matches the words of NOTES.md is tested against a list of all routes.
 
