@@ -80,7 +80,7 @@ proof fn one_new_price(links: [Link], new: NewPrice) {
 // Sorting puts repeats side by side. `at` is the first link to equal the one before, or the end.
 proof fn first_repeat_is_lowest(prices: [NewPrice], named: [Int], at: Int) {
   require named.sorted((a, b) => a < b), every new in prices { named.has(new.link) }
-  require every link: Int { named.count_of(link) == times_named(prices, link) }
+  require every link in named { named.count_of(link) == times_named(prices, link) }
   require 0 <= at <= named.size, every done in 1..at { named[done - 1] != named[done] }
   require at == named.size or (at > 0 and named[at - 1] == named[at])
 
@@ -88,6 +88,13 @@ proof fn first_repeat_is_lowest(prices: [NewPrice], named: [Int], at: Int) {
 
   prove every new in prices {
     if at == named.size or new.link < named[at] { named.count_of(new.link) == 1 }
+  }
+
+  // The link is counted once on each side of `at`.
+  if at < named.size {
+    prove named[..at].has(named[at]) and named[at..].has(named[at])
+    prove named == named[..at] + named[at..]
+    prove named.count_of(named[at]) > 1
   }
 }
 

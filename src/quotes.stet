@@ -87,13 +87,12 @@ pub fn Watch.quote_several(self, prices: [NewPrice]) -> Plan fails QuoteError {
   claim if fails reason { @problem.refuses(prices, reason) }
   claim if succeeds { @is_best_answer(new_links, result) }
 
-  // One link has the answer that `quote` gives. Any other answer depends on just the new prices.
+  // One link has the answer that `quote` gives.
   claim if prices is [only] and @quote(only.link, only.price) returns answer {
     succeeds and result == answer
   }
 
   claim if prices is [only] and @quote(only.link, only.price) fails refusal { fails refusal }
-  claim if succeeds and prices.size != 1 { result == @solve_again(new_links) }
 
   // Solving again might choose another of the plans that tie.
   if prices is [only] {
@@ -103,15 +102,21 @@ pub fn Watch.quote_several(self, prices: [NewPrice]) -> Plan fails QuoteError {
 
   check_named_links(prices, @links.size)
   if @report.kind is :route(_) and prices.any(new => new.price < 0) { fail :negative_price }
+  @solve_again(with_new_prices(@links, prices))
+}
 
-  var links = copy @links
+fn with_new_prices(links: [Link], prices: [NewPrice]) -> List<Link> {
+  proved require names_only_links(prices, links.size)
+  claim result == repriced(links, prices)
+
+  var quoted = copy links
   for at, new in prices {
-    invariant links == repriced(@links, prices[..at])
+    invariant quoted == repriced(links, prices[..at])
 
-    links[new.link].price = new.price
+    quoted[new.link].price = new.price
   }
 
-  @solve_again(links)
+  quoted
 }
 
 // Refuses the lowest link that isn't in the graph, or else the lowest that's named twice.
