@@ -105,7 +105,7 @@ Every node takes memory even if no link touches it: 24 bytes in the graph, and 8
 These hold for every graph and every plan. src/terms.stet and src/watch_terms.stet define the words that the claims use.
 
 **Every call**
-- It ends, and it doesn't panic or overflow. A program with `must not panic` and `must terminate` can use the package.
+- It ends, and it doesn't panic or overflow. A program with `must not panic` and `must terminate` can use the package. `sh slow/importing.sh` checks that with such a program.
 - A graph is accepted exactly when its links end at its nodes and it's within the two limits. A refusal names a link that really ends outside the graph, or a limit that's really exceeded.
 - `shortest_route` and `cheapest_tree` return a real plan at its right cost, and no other is cheaper. They return none only if there's no plan.
 

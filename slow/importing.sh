@@ -1,7 +1,8 @@
 #!/bin/sh
 # Adds the package to an empty project, as a user would, and checks that it asks for no trust: it
 # comes with no warning, and a program that may neither panic nor hang can make every call.
-# It runs in the package's folder.
+# Run it in the package's folder, after any change to a claim or a proof. The gate doesn't, since
+# with nothing cached it takes over a minute.
 set -eu
 
 package=$PWD
