@@ -106,28 +106,29 @@ These hold for every graph and every plan. src/terms.stet and src/watch_terms.st
 
 **Every call**
 - It ends, and it doesn't panic or overflow. A program with `must not panic` and `must terminate` can use the package. `sh slow/importing.sh` checks that with such a program.
-- A graph is accepted exactly when its links end at its nodes and it's within the two limits. A refusal names a link that really ends outside the graph, or a limit that's really exceeded.
+- A graph is accepted exactly when its links end at its nodes and it's within the limits on nodes and prices. A refusal names a link that really ends outside the graph, or a limit that's really exceeded.
 - `shortest_route` and `cheapest_tree` return a real plan at its right cost, and no other is cheaper. They return none only if there's no plan.
 
-**Accepting and refusing**
+**What an assessment accepts and refuses**
 - A best plan is accepted, even if others tie with it, and nothing else is. A route also has to pass no node twice.
 - A real plan that isn't the best is refused as `NotOptimal`, with a best one that's cheaper and would be accepted.
-- A negative price anywhere in the graph, or a node that isn't in it, refuses every question about routes.
+- Any question about a route is refused if a price anywhere in the graph is negative, or if `from` or `to` isn't one of its nodes.
 
-**A report**
+**An assessment's report**
 - A link's replacement is a real route or spanning tree. It has the bridge and not the failed link, and costs exactly the extra cost more. A detour passes no node twice, and its bridge isn't one of the route's links.
 - No plan that avoids the link is cheaper than its replacement, and no plan at all avoids a link that's marked indispensable.
 - At every price in a link's range, no other plan is cheaper, and at every price above it, the replacement is. The range starts at 0 for a route, and has no lower end for a tree.
 - Each link of the plan is ranked once: by how much it would be missed, and then by its number.
-- Of the links that would mend a tree equally cheaply, the bridge is the lowest. Of the detours that are equally cheap, none has fewer new links.
+- Of the links that would mend a tree equally cheaply, the bridge has the lowest number. Of the detours that are equally cheap, none has fewer new links.
 - `finding` returns a link's entry in `ranked`. `without` returns that link's replacement and its cost, none for an indispensable link, and the plan itself for any other number.
 
 **A watch**
-- Just the plans that an assessment accepts get one.
+- A plan gets a watch exactly when an assessment would accept it.
 - Each spare link is listed once, and no other link is: the rivals by rising margin, then the harmless links, with ties by number. `spare` returns a link's entry in that list.
-- Of the prices that its kind of plan allows, the plan is best at just those in a spare link's range. The range has no upper end. A harmless link's has all those prices. A rival's doesn't, and starts its margin below its price.
-- A rival's challenger is a real route or spanning tree that uses it, and costs exactly the margin more than the plan. No plan that uses the link is cheaper. No other number has a challenger.
-- A route's challenger passes no node twice, and none that's as cheap has fewer links off the route. A tree's has the rival in place of the link that it displaces, and no lower link would do as well.
+- The plan is best at every price in a spare link's range, which has no upper end. A harmless link's range starts at 0 for a route, and has no lower end for a tree.
+- A rival's range starts at its price less its margin, which for a route is above 0. At any lower price that's allowed, another plan is cheaper.
+- A rival's challenger is a real route or spanning tree that uses it, and costs exactly the margin more than the plan. No plan that uses the link is cheaper. Only a rival has a challenger.
+- A route's challenger passes no node twice, and none that's as cheap has fewer links off the route. A tree's has the rival in place of the link that it displaces, and of the links that it could displace as cheaply, that one has the lowest number.
 
 **A quote for one link**
 - It's refused exactly when the link isn't in the graph, a route's price is negative or the prices would be over their limit, and for the first of those reasons that applies.
@@ -142,8 +143,14 @@ These hold for every graph and every plan. src/terms.stet and src/watch_terms.st
 
 Neither kind of quote can change a watch, since the compiler only lets them read it.
 
-**Where the proofs stop.** They take the claims of Stet's own libraries as given, and don't cover running out of memory. Which of a detour's new links is its bridge, and that the lowest wins among detours that still tie, is proved only in terms of the package's own searches. That this matches the words of NOTES.md is tested against a list of all routes.
+**Where the proofs stop.** They take the claims of Stet's own libraries as given, and don't cover running out of memory. They also take a graph's node count to be a `Size`, from 0 to 2^56. Passing any other number panics in your code, with no `GraphError`, so check a count from outside with `Size.of` first.
 
-**Only tested:** which `RouteError` or `TreeError` a refusal has, the node or link that it names, and every refusal's message. So is that a watch has the same findings as an assessment, and refuses a plan for the same reason. The speed is only measured. The tests also compare small graphs with a list of all their routes and trees, and larger ones with solving again by the standard library. They don't rely on the claims' words.
+**Only tested**
+- Which `RouteError` or `TreeError` a refusal has, the node or link that it names, and every refusal's message.
+- That a watch refuses a plan for the same reason as an assessment, and with the same cheaper plan.
+- That `watch.report` has the same bridges and replacements as an assessment's report. Its costs, ranges and ranking are proved, and so is that each replacement is a real plan without the failed link.
+- That a route's bridge follows NOTES.md: which of a detour's new links it is, and that the lowest wins among detours that still tie.
+
+The speed is only measured. The tests also compare small graphs with a list of all their routes and trees, and larger ones with solving again by the standard library. They don't rely on the claims' words.
 
 No rule is left to a check at run time.
