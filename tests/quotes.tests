@@ -131,7 +131,6 @@ test "quotes for several of a tree's links are each answered from today's prices
   expect quote_of(watch, [(0, 6), (2, -4)]) == Plan { links: [2, 1, 0], cost: 7 }
 }
 
-// This is the open question in NOTES.md.
 test "prices that are each within range give another plan, if together they make it cheaper" {
   (route, tree) = (watched_route(), watched_tree())
   expect route.quote(each(1, 4), 4).links == [0, 1, 3]
