@@ -42,6 +42,17 @@ pub fn least_cost(links: [Link], plans: [List<Int>]) -> Int? {
   plans.map(plan => cost_of(links, plan)).min()
 }
 
+// All the plans that tie for best.
+pub fn best_plans(links: [Link], plans: [List<Int>]) -> List<List<Int>> {
+  least = least_cost(links, plans)
+  plans.filter(plan => cost_of(links, plan) == least)
+}
+
+// One of those, which may not be the one that the package would find.
+pub fn any_best(edit rng: random.Rng, links: [Link], plans: [List<Int>]) -> List<Int>? {
+  rng.choice(best_plans(links, plans))
+}
+
 // The bridge that NOTES.md gives a failed link of a shortest route. Of the cheapest detours, it
 // looks at those with the fewest new links, and takes the lowest link by which one enters the nodes
 // that are best reached through the failed link.

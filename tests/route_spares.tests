@@ -1,13 +1,13 @@
 import detour { NotOptimal, Plan, Rival, RouteError, max_total_price }
 import random
 import ./model {
-  all_routes, cost_and_new_links, cost_of, expect_right_watch, graph_of, least_cost, random_graph,
+  all_routes, best_plans, cost_and_new_links, expect_right_watch, graph_of, random_graph,
   summary_of,
 }
+import ./samples { watched_route }
 
 test "a route's rivals are listed by rising margin, and then its harmless links" {
-  graph = graph_of(5, [(0, 1, 2), (1, 2, 3), (0, 2, 9), (2, 3, 1), (1, 3, 5), (1, 4, 1)])
-  watch = graph.watch_route(0, 3, [0, 1, 3])
+  watch = watched_route()
   expect watch.report.plan == Plan { links: [0, 1, 3], cost: 6 }
   expect summary_of(watch) == [(4, 4, 1), (2, 5, 4), (5, 0, none)]
   expect watch.spare(4)?.standing == :rival(Rival { margin: 1, displaces: none })
@@ -64,8 +64,7 @@ test "every best route gets the right watch list" (seed: u32) {
   from = rng.below(graph.node_count)
   for to in 0..graph.node_count {
     routes = all_routes(graph.links, from, to)
-    least = least_cost(graph.links, routes)
-    for route in routes.filter(route => cost_of(graph.links, route) == least) {
+    for route in best_plans(graph.links, routes) {
       watch = graph.watch_route(from, to, route)
       expect watch.report.ranked == graph.assess_route(from, to, route).ranked
       expect_right_watch(graph.links, routes, 0, watch)

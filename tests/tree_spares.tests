@@ -1,14 +1,12 @@
 import detour { NotOptimal, Plan, PriceRange, Rival, TreeError, max_total_price }
 import random
 import ./model {
-  all_trees, cost_of, expect_right_watch, graph_of, is_spanning_tree, least_cost, random_graph,
-  summary_of,
+  all_trees, best_plans, expect_right_watch, graph_of, is_spanning_tree, random_graph, summary_of,
 }
+import ./samples { watched_tree }
 
 test "a tree's rivals name the link that they'd displace, and only a loop is harmless" {
-  graph =
-    graph_of(4, [(0, 1, 5), (1, 2, 5), (2, 3, -2), (0, 2, 8), (1, 3, 5), (3, 2, 1), (3, 3, -7)])
-  watch = graph.watch_tree([2, 1, 0])
+  watch = watched_tree()
   expect watch.report.plan.cost == 8
   expect summary_of(watch) == [(4, 5, 0), (3, 5, 3), (5, -2, 3), (6, none, none)]
   expect watch.spares.map(spare => spare.standing) == [
@@ -49,8 +47,7 @@ test "every best tree gets the right watch list" (seed: u32) {
   var rng = random.new(seed)
   graph = random_graph(edit rng, 6, -2)
   trees = all_trees(graph)
-  least = least_cost(graph.links, trees)
-  for in_order in trees.filter(tree => cost_of(graph.links, tree) == least) {
+  for in_order in best_plans(graph.links, trees) {
     var tree = copy in_order
     rng.shuffle(edit tree)
     watch = graph.watch_tree(tree)
