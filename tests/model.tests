@@ -2,6 +2,13 @@
 import detour { Finding, Graph, Link, NewPrice, Report, Spare, Watch }
 import random
 
+// `floor` is the lowest price that a kind of plan allows. A tree has none, so the tests try a price
+// that outweighs all those of any graph whose plans they list.
+pub table Kind | floor: Int? | lowest_tried: Int {
+  route        | 0           | 0
+  tree         | none        | -10_000
+}
+
 pub fn graph_of(node_count: Size, links: [(Int, Int, Int)]) -> Graph {
   Graph(node_count, links.map(((a, b, price)) => Link { a, b, price }))
 }
@@ -185,9 +192,8 @@ fn expect_ranked(ranked: [Finding]) {
   expect keys.is_sorted()
 }
 
-// Compares a watch list with a list of all the plans that there are. `floor` is the lowest price
-// that this kind of plan allows.
-pub fn expect_right_watch(links: [Link], plans: [List<Int>], floor: Int?, watch: Watch) {
+// Compares a watch list with a list of all the plans that there are.
+pub fn expect_right_watch(links: [Link], plans: [List<Int>], kind: Kind, watch: Watch) {
   plan = watch.report.plan
   spare_links = List.filled_by(links.size, link => link).filter(link => not plan.links.has(link))
   expect watch.spares.map(spare => spare.link).sorted() == spare_links
@@ -199,9 +205,8 @@ pub fn expect_right_watch(links: [Link], plans: [List<Int>], floor: Int?, watch:
   for spare in watch.spares {
     expect watch.spare(spare.link) == spare and spare.prices.highest is none
 
-    // No generated graph's prices add up to 10,000.
-    if not is_beaten(links, plans, plan.links, spare.link, floor else -10_000) {
-      expect spare.standing == :harmless and spare.prices.lowest == floor
+    if not is_beaten(links, plans, plan.links, spare.link, kind.lowest_tried) {
+      expect spare.standing == :harmless and spare.prices.lowest == kind.floor
       expect watch.challenger(spare.link) is none
       continue
     }

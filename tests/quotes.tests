@@ -1,17 +1,19 @@
 // Quotes for one link.
 import detour { Link, Plan, Watch, max_total_price }
 import random
-import ./model { all_routes, all_trees, cost_of, graph_of, least_cost, random_graph, repriced }
+import ./model {
+  Kind, all_routes, all_trees, cost_of, graph_of, least_cost, random_graph, repriced,
+}
 import ./samples { quote_of, watched_route, watched_tree }
 
 // Tries each link at the prices round the ends of its range, and at a few others.
-fn expect_right_quotes(links: [Link], plans: [List<Int>], floor: Int, watch: Watch) {
+fn expect_right_quotes(links: [Link], plans: [List<Int>], kind: Kind, watch: Watch) {
   plan = watch.report.plan.links
   for link in 0..links.size {
     range = watch.spare(link)?.prices else watch.report.finding(link)?.prices else panic("unlisted")
     end = range.highest else range.lowest else 0
-    for price in [floor, end - 1, end, end + 1, links[link].price, 1_000] {
-      if price < floor { continue }
+    for price in [kind.lowest_tried, end - 1, end, end + 1, links[link].price, 1_000] {
+      if price < kind.lowest_tried { continue }
       (quoted, answer) = (repriced(links, link, price), watch.quote(link, price))
       expect answer.cost == least_cost(quoted, plans)
       expect answer.cost == cost_of(quoted, answer.links)
@@ -82,7 +84,7 @@ test "a quote on a route gives the cheapest of all routes at that price" (seed: 
   for to in 0..graph.node_count {
     route = graph.shortest_route(0, to) else continue
     routes = all_routes(graph.links, 0, to)
-    expect_right_quotes(graph.links, routes, 0, graph.watch_route(0, to, route.links))
+    expect_right_quotes(graph.links, routes, :route, graph.watch_route(0, to, route.links))
   }
 }
 
@@ -90,5 +92,5 @@ test "a quote on a tree gives the cheapest of all trees at that price" (seed: u3
   var rng = random.new(seed)
   graph = random_graph(edit rng, 6, -2)
   tree = graph.cheapest_tree() else return
-  expect_right_quotes(graph.links, all_trees(graph), -1_000, graph.watch_tree(tree.links))
+  expect_right_quotes(graph.links, all_trees(graph), :tree, graph.watch_tree(tree.links))
 }

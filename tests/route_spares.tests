@@ -67,7 +67,7 @@ test "every best route gets the right watch list" (seed: u32) {
     for route in best_plans(graph.links, routes) {
       watch = graph.watch_route(from, to, route)
       expect watch.report.ranked == graph.assess_route(from, to, route).ranked
-      expect_right_watch(graph.links, routes, 0, watch)
+      expect_right_watch(graph.links, routes, :route, watch)
 
       // A challenger's links are in order, and as few as can be are off the route.
       for spare in watch.spares {

@@ -2,7 +2,7 @@
 import detour { Link, Plan, Watch }
 import random
 import ./model {
-  all_routes, all_trees, any_best, cost_of, graph_of, least_cost, random_graph, random_prices,
+  Kind, all_routes, all_trees, any_best, cost_of, graph_of, least_cost, random_graph, random_prices,
   repriced_all,
 }
 import ./samples { quote_of, watched_route, watched_tree }
@@ -13,14 +13,14 @@ fn expect_right_quotes_of_several(
   edit rng: random.Rng,
   links: [Link],
   plans: [List<Int>],
-  is_tree: Bool,
+  kind: Kind,
   watch: Watch,
 ) {
   plan = watch.report.plan
   for _ in 0..10 {
-    var prices = random_prices(edit rng, links, if is_tree { -1_000 } else { 0 })
+    var prices = random_prices(edit rng, links, kind.lowest_tried)
     (quoted, answer) = (repriced_all(links, prices), watch.quote_several(prices))
-    expect plans.has(if is_tree { answer.links.sorted() } else { answer.links })
+    expect plans.has(if kind is :tree { answer.links.sorted() } else { answer.links })
     expect answer.cost == least_cost(quoted, plans) and answer.cost == cost_of(quoted, answer.links)
     expect answer.links == plan.links or answer.cost < cost_of(quoted, plan.links)
 
@@ -110,13 +110,8 @@ test "a quote for several links gives the cheapest of all routes, in any order" 
   for to in 0..graph.node_count {
     routes = all_routes(graph.links, 0, to)
     route = any_best(edit rng, graph.links, routes) else continue
-    expect_right_quotes_of_several(
-      edit rng,
-      graph.links,
-      routes,
-      false,
-      graph.watch_route(0, to, route),
-    )
+    watch = graph.watch_route(0, to, route)
+    expect_right_quotes_of_several(edit rng, graph.links, routes, :route, watch)
   }
 }
 
@@ -125,5 +120,5 @@ test "a quote for several links gives the cheapest of all trees, in any order" (
   graph = random_graph(edit rng, 6, -2)
   trees = all_trees(graph)
   tree = any_best(edit rng, graph.links, trees) else return
-  expect_right_quotes_of_several(edit rng, graph.links, trees, true, graph.watch_tree(tree))
+  expect_right_quotes_of_several(edit rng, graph.links, trees, :tree, graph.watch_tree(tree))
 }

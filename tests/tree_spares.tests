@@ -52,7 +52,7 @@ test "every best tree gets the right watch list" (seed: u32) {
     rng.shuffle(edit tree)
     watch = graph.watch_tree(tree)
     expect watch.report.ranked == graph.assess_tree(tree).ranked
-    expect_right_watch(graph.links, trees, none, watch)
+    expect_right_watch(graph.links, trees, :tree, watch)
   }
 }
 
