@@ -114,6 +114,23 @@ test "a route with a loop is refused, with a cheaper one if the loop has a cost"
   }
 }
 
+test "the largest prices don't overflow a detour's cost" {
+  // All the rest of the limit goes to each link in turn: on the route, beside it, and at a dead
+  // end.
+  large = each(0..5)
+  prices = List.filled_by(5, number => if number == large { max_total_price - 4 } else { 1 })
+  graph = graph_of(5, [
+    (0, 1, prices[0]),
+    (1, 2, prices[1]),
+    (0, 3, prices[2]),
+    (3, 2, prices[3]),
+    (1, 4, prices[4]),
+  ])
+  route = graph.shortest_route(0, 2) else panic("the graph is connected")
+  detour = graph.assess_route(0, 2, route.links).without(route.links[0])
+  expect detour?.cost == if large == 4 { 2 } else { max_total_price - 3 }
+}
+
 test "every best route gets the right report, and every other a cheaper route" (seed: u32) {
   var rng = random.new(seed)
   graph = random_graph(edit rng, 8, 0)

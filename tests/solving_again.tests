@@ -1,11 +1,9 @@
 // Graphs that are too large to list every plan of are solved again without each link, or at
 // new prices, by the standard library's algorithms.
-import detour { Graph, Link, max_total_price }
+import detour { Graph, Link, Plan, Watch }
 import graph { Network }
 import random
-import ./model {
-  cost_of, graph_of, is_spanning_tree, random_graph, random_prices, repriced, repriced_all,
-}
+import ./model { cost_of, is_spanning_tree, random_graph, random_prices, repriced, repriced_all }
 
 // The graph without one link, in the library's form.
 fn network_without(whole: Graph, failed: Int) -> (Network, List<u32>) {
@@ -31,6 +29,29 @@ fn expect_route(links: [Link], from: Int, to: Int, route: [Int]) {
   expect stops.last() == to
 }
 
+fn connected_graph(edit rng: random.Rng) -> Graph {
+  pieces = random_graph(edit rng, 60, 0)
+
+  // A random tree is added, so that the graph is connected.
+  var links = copy pieces.links
+  for a in 1..pieces.node_count { links.push(Link { a, b: rng.below(a), price: rng.below(9) }) }
+  Graph(pieces.node_count, links)
+}
+
+// Quotes each link by itself, and then several at once. Returns the links at each quote's prices,
+// with the watch's answer.
+fn random_quotes(edit rng: random.Rng, links: [Link], watch: Watch) -> List<(List<Link>, Plan)> {
+  var quotes = List<(List<Link>, Plan)>()
+  for number, link in links {
+    price = rng.between(0, 2 * link.price + 1)
+    quotes.push((repriced(links, number, price), watch.quote(number, price)))
+  }
+
+  several = random_prices(edit rng, links, 0)
+  quotes.push((repriced_all(links, several), watch.quote_several(several)))
+  quotes
+}
+
 test "a detour costs what solving again gives" (seed: u32) {
   var rng = random.new(seed)
   whole = random_graph(edit rng, 200, 0)
@@ -48,15 +69,6 @@ test "a detour costs what solving again gives" (seed: u32) {
       }
     }
   }
-}
-
-fn connected_graph(edit rng: random.Rng) -> Graph {
-  pieces = random_graph(edit rng, 60, 0)
-
-  // A random tree is added, so that the graph is connected.
-  var links = copy pieces.links
-  for a in 1..pieces.node_count { links.push(Link { a, b: rng.below(a), price: rng.below(9) }) }
-  Graph(pieces.node_count, links)
 }
 
 test "a mended tree costs what solving again gives" (seed: u32) {
@@ -77,15 +89,13 @@ test "a mended tree costs what solving again gives" (seed: u32) {
   }
 }
 
-test "a quote on a route costs what solving again gives" (seed: u32) {
+test "quotes on a route, for one link or several, cost what solving again gives" (seed: u32) {
   var rng = random.new(seed)
   whole = connected_graph(edit rng)
   (from, to) = (rng.below(whole.node_count), rng.below(whole.node_count))
   route = whole.shortest_route(from, to) else panic("the graph is connected")
   watch = whole.watch_route(from, to, route.links)
-  for number, link in whole.links {
-    price = rng.between(0, 2 * link.price + 1)
-    (quoted, answer) = (repriced(whole.links, number, price), watch.quote(number, price))
+  for (quoted, answer) in random_quotes(edit rng, whole.links, watch) {
     (network, prices) = network_of(whole.node_count, quoted)
     expect answer.cost == network.shortest_paths([from], prices).cost(to)
     expect answer.cost == cost_of(quoted, answer.links)
@@ -93,59 +103,14 @@ test "a quote on a route costs what solving again gives" (seed: u32) {
   }
 }
 
-test "a quote on a tree costs what solving again gives" (seed: u32) {
+test "quotes on a tree, for one link or several, cost what solving again gives" (seed: u32) {
   var rng = random.new(seed)
   whole = connected_graph(edit rng)
   tree = whole.cheapest_tree() else panic("the graph is connected")
   watch = whole.watch_tree(tree.links)
-  for number, link in whole.links {
-    price = rng.between(0, 2 * link.price + 1)
-    (quoted, answer) = (repriced(whole.links, number, price), watch.quote(number, price))
+  for (quoted, answer) in random_quotes(edit rng, whole.links, watch) {
     (network, prices) = network_of(whole.node_count, quoted)
     expect answer.cost == network.minimum_spanning_tree(prices).sum(used => Int(prices[used]))
     expect answer.cost == cost_of(quoted, answer.links) and is_spanning_tree(whole, answer.links)
   }
-}
-
-test "a quote for several links costs what solving again gives" (seed: u32) {
-  var rng = random.new(seed)
-  whole = connected_graph(edit rng)
-  new_prices = random_prices(edit rng, whole.links, 0)
-  quoted = repriced_all(whole.links, new_prices)
-  (network, prices) = network_of(whole.node_count, quoted)
-
-  (from, to) = (rng.below(whole.node_count), rng.below(whole.node_count))
-  route = whole.shortest_route(from, to) else panic("the graph is connected")
-  new_route = whole.watch_route(from, to, route.links).quote_several(new_prices)
-  expect new_route.cost == network.shortest_paths([from], prices).cost(to)
-  expect new_route.cost == cost_of(quoted, new_route.links)
-  expect_route(quoted, from, to, new_route.links)
-
-  tree = whole.cheapest_tree() else panic("the graph is connected")
-  new_tree = whole.watch_tree(tree.links).quote_several(new_prices)
-  expect new_tree.cost == network.minimum_spanning_tree(prices).sum(used => Int(prices[used]))
-  expect new_tree.cost == cost_of(quoted, new_tree.links)
-    and is_spanning_tree(whole, new_tree.links)
-}
-
-test "the largest prices don't overflow" {
-  // All the rest of the limit goes to each link in turn: on the route, beside it, and at a dead
-  // end.
-  large = each(0..5)
-  prices = List.filled_by(5, number => if number == large { max_total_price - 4 } else { 1 })
-  whole = graph_of(5, [
-    (0, 1, prices[0]),
-    (1, 2, prices[1]),
-    (0, 3, prices[2]),
-    (3, 2, prices[3]),
-    (1, 4, prices[4]),
-  ])
-  route = whole.shortest_route(0, 2) else panic("the graph is connected")
-  detour = whole.assess_route(0, 2, route.links).without(route.links[0])
-  expect detour?.cost == if large == 4 { 2 } else { max_total_price - 3 }
-
-  lowest = -max_total_price + 1
-  finding = graph_of(2, [(0, 1, lowest), (0, 1, 1)]).assess_tree([0]).ranked[0]
-  expect finding.fallback is :replaced(found) and found.extra_cost == max_total_price
-  expect finding.prices.highest == 1
 }

@@ -1,4 +1,4 @@
-import detour { Finding, NotOptimal, Plan, PriceRange, Replacement, TreeError }
+import detour { Finding, NotOptimal, Plan, PriceRange, Replacement, TreeError, max_total_price }
 import random
 import ./model {
   all_trees, cost_of, expect_right_report, graph_of, is_spanning_tree, least_cost, random_graph,
@@ -61,6 +61,13 @@ test "what isn't a spanning tree is refused" {
 
 test "a graph of one node or none has an empty tree" {
   expect graph_of(each(0, 1), []).assess_tree([]).ranked.is_empty()
+}
+
+test "the largest prices don't overflow a bridge's extra cost" {
+  lowest = -max_total_price + 1
+  finding = graph_of(2, [(0, 1, lowest), (0, 1, 1)]).assess_tree([0]).ranked[0]
+  expect finding.fallback is :replaced(found) and found.extra_cost == max_total_price
+  expect finding.prices.highest == 1
 }
 
 test "every best tree gets the right report, and every other a cheaper tree" (seed: u32) {
