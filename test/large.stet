@@ -104,15 +104,18 @@ fn measure(name: Str, graph: Graph) {
   measure_watches(graph, route.links, tree.links)
 }
 
-// A line of a million nodes is both the route and the tree, and each spare link spans half of it.
-fn measure_line() {
-  line = List.filled_by(999_999, link => link)
-  graph = Graph(
+// A line of a million nodes, which is both the route and the tree. Its links come first, and then
+// the spare links, each of which spans half of it.
+fn long_line() -> Graph {
+  Graph(
     1_000_000,
-    line.map(a => Link { a, b: a + 1, price: 1 })
+    List.filled_by(999_999, a => Link { a, b: a + 1, price: 1 })
       + List.filled_by(500_000, a => Link { a, b: a + 500_000, price: 600_000 }),
   )
+}
 
+// Times the line's watches as a route and as a tree, checks every entry, and returns them.
+fn measure_line_watches(graph: Graph, line: [Int]) -> (Watch, Watch) {
   start = Clock.monotonic()
   route_watch = graph.watch_route(0, 999_999, line)
   middle = Clock.monotonic()
@@ -130,6 +133,20 @@ fn measure_line() {
     check_spare(tree_watch, at, 1, Rival { margin: 599_999, displaces: at })
   }
 
+  (route_watch, tree_watch)
+}
+
+fn check_spare(watch: Watch, at: Int, lowest: Int, rival: Rival) {
+  spare = watch.spares[at]
+  if spare.link != 999_999 + at
+      or spare.prices.lowest != lowest
+      or spare.standing != :rival(rival) {
+    panic("entry {at} of the line's watch list is wrong")
+  }
+}
+
+// A discount on every spare link changes the route, but not the tree.
+fn measure_line_discounts(route_watch: Watch, tree_watch: Watch, line: [Int]) {
   discounts = List.filled_by(500_000, at => NewPrice { link: 999_999 + at, price: 400_000 })
   measure_quote("route", route_watch, discounts, Plan {
     links: [999_999, 499_999, 1_499_998],
@@ -137,12 +154,6 @@ fn measure_line() {
   })
 
   measure_quote("tree", tree_watch, discounts, Plan { links: line, cost: 999_999 })
-
-  // The answers are short, so these would take hours if each looked at the whole graph.
-  short = graph.watch_route(0, 1, [0])
-  for link in 0..graph.links.size {
-    if short.quote(link, 2).links.size != 1 { panic("link {link} changes a one-link route") }
-  }
 }
 
 fn measure_quote(kind: Str, watch: Watch, prices: [NewPrice], expected: Plan) {
@@ -155,12 +166,11 @@ fn measure_quote(kind: Str, watch: Watch, prices: [NewPrice], expected: Plan) {
   if answer != expected { panic("a quote for several links gives the wrong {kind}") }
 }
 
-fn check_spare(watch: Watch, at: Int, lowest: Int, rival: Rival) {
-  spare = watch.spares[at]
-  if spare.link != 999_999 + at
-      or spare.prices.lowest != lowest
-      or spare.standing != :rival(rival) {
-    panic("entry {at} of the line's watch list is wrong")
+// The answers are short, so these would take hours if each looked at the whole graph.
+fn check_short_quotes(graph: Graph) {
+  short = graph.watch_route(0, 1, [0])
+  for link in 0..graph.links.size {
+    if short.quote(link, 2).links.size != 1 { panic("link {link} changes a one-link route") }
   }
 }
 
@@ -169,5 +179,9 @@ fn main() {
   measure("A ladder", ladder(edit rng, 1_000_000))
   measure("A grid", grid(edit rng, 1_000, 1_000_000))
   measure("A free grid", grid(edit rng, 1_000, 0))
-  measure_line()
+
+  (graph, line) = (long_line(), List.filled_by(999_999, link => link))
+  (route_watch, tree_watch) = measure_line_watches(graph, line)
+  measure_line_discounts(route_watch, tree_watch, line)
+  check_short_quotes(graph)
 }
