@@ -56,6 +56,16 @@ test "a quote for a link that isn't in the graph is refused, whatever its price"
   expect watched_tree().quote(7, price) fails :no_such_link(7)
 }
 
+test "a link that isn't in the graph can't be quoted, and the best plan without it is the plan" {
+  graph = graph_of(2, [(0, 1, 7)])
+  watch = each(graph.watch_route(0, 1, [0]), graph.watch_tree([0]))
+  outside = each(1, -1)
+  expect watch.report.without(0) is none
+  expect watch.report.finding(outside) is none
+  expect watch.report.without(outside) == Plan { links: [0], cost: 7 }
+  expect watch.quote(outside, 1) fails :no_such_link(outside)
+}
+
 test "a negative quote on a route is refused as such, even if it's also too large" {
   expect watched_route().quote(each(4, 1, 5), each(-1, Int.min_value())) fails :negative_price
 }
@@ -70,6 +80,14 @@ test "a quote may bring the prices up to their limit, and no further" {
   room = max_total_price - 31
   expect tree.quote(2, -room) == Plan { links: [2, 1, 0], cost: 10 - room }
   expect tree.quote(2, each(room + 1, -room - 1)) fails :prices_too_large
+}
+
+test "a quote within a link's range is still held to the limit" {
+  graph = graph_of(2, [(0, 1, 1), (0, 1, 1 << 61)])
+  watch = each(graph.watch_route(0, 1, [0]), graph.watch_tree([0]))
+  expect watch.report.finding(0)?.prices.highest == 1 << 61
+  expect watch.quote(0, (1 << 61) - 1) == Plan { links: [0], cost: (1 << 61) - 1 }
+  expect watch.quote(0, 1 << 61) fails :prices_too_large
 }
 
 test "a quote from one limit to the other doesn't overflow" {

@@ -4,7 +4,7 @@ import ./model {
   all_routes, best_plans, cost_and_new_links, expect_right_watch, graph_of, random_graph,
   summary_of,
 }
-import ./samples { watched_route }
+import ./samples { quote_of, watched_route }
 
 test "a route's rivals are listed by rising margin, and then its harmless links" {
   watch = watched_route()
@@ -24,6 +24,14 @@ test "a link that ties today is a rival, and one that only ties when it's free i
   expect watch.challenger(1) == Plan { links: [1, 2], cost: 7 }
   expect summary_of(graph.watch_route(0, 0, []))
     == [(0, 0, none), (1, 0, none), (2, 0, none), (3, 0, none)]
+}
+
+test "a link that can't be reached is harmless, and its price still can't be negative" {
+  watch = graph_of(4, [(0, 1, 3), (2, 3, 1), (0, 1, 5), (1, 1, 2)]).watch_route(0, 1, [0])
+  expect summary_of(watch) == [(2, 3, 2), (1, 0, none), (3, 0, none)]
+  expect watch.quote(1, 0) == Plan { links: [0], cost: 3 }
+  expect watch.quote(1, -1) fails :negative_price
+  expect quote_of(watch, [(1, 0), (2, 2)]) == Plan { links: [2], cost: 2 }
 }
 
 test "a route with no spare link has an empty watch list" {
@@ -46,6 +54,17 @@ test "a route that's refused gets no watch list" {
   expect graph.watch_route(0, 2, [0]) fails RouteError.ends_at(1)
   expect graph_of(3, [(0, 1, 1), (2, 2, -1)])
     .watch_route(0, 1, [0]) fails RouteError.negative_price(1)
+}
+
+test "a route is refused for its start, then its end, and then a negative price" {
+  graph = graph_of(2, [(0, 1, 1), (0, 1, -1)])
+  expect graph.assess_route(5, 7, [9]) fails RouteError.no_such_node(5)
+  expect graph.assess_route(0, 7, [9]) fails RouteError.no_such_node(7)
+  expect graph.assess_route(0, 1, [9]) fails RouteError.negative_price(1)
+
+  expect graph.watch_route(5, 7, [9]) fails RouteError.no_such_node(5)
+  expect graph.watch_route(0, 7, [9]) fails RouteError.no_such_node(7)
+  expect graph.watch_route(0, 1, [9]) fails RouteError.negative_price(1)
 }
 
 test "a route's largest prices don't overflow" {

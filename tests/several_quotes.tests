@@ -63,6 +63,15 @@ test "prices that are each within range give another plan, if together they make
   expect answer.links.sorted() == [1, 2, 3] and answer.cost == 9
 }
 
+test "links that are each harmless can beat a route together" {
+  watch = graph_of(3, [(0, 1, 4), (0, 2, 4), (2, 1, 4)]).watch_route(0, 1, [0])
+  plan = Plan { links: [0], cost: 4 }
+  link = each(1, 2)
+  expect watch.spare(link)?.standing == :harmless and watch.quote(link, 0) == plan
+  expect quote_of(watch, [(1, 2), (2, 2)]) == plan
+  expect quote_of(watch, [(1, 1), (2, 1)]) == Plan { links: [1, 2], cost: 2 }
+}
+
 test "a quote for several links is refused for the first reason that applies" {
   watch = watched_route()
   expect quote_of(watch, [(4, -1), (9, 1), (6, 1)]) fails :no_such_link(6)

@@ -36,6 +36,20 @@ test "a tree that's refused gets no watch list" {
   expect graph_of(3, links).watch_tree([0]) fails TreeError.leaves_out(2)
 }
 
+test "a tree is refused for a missing link, a node left out, its size and its cost, in turn" {
+  graph = graph_of(3, [(0, 1, 1), (0, 1, 2), (1, 2, 1)])
+  best = Plan { links: [0, 2], cost: 2 }
+  expect graph.assess_tree([0, 1, 7, 5]) fails TreeError.no_such_link(7)
+  expect graph.assess_tree([0, 1]) fails TreeError.leaves_out(2)
+  expect graph.assess_tree([0, 1, 2]) fails TreeError.too_many_links
+  expect graph.assess_tree([1, 2]) fails NotOptimal { cheaper: best }
+
+  expect graph.watch_tree([0, 1, 7, 5]) fails TreeError.no_such_link(7)
+  expect graph.watch_tree([0, 1]) fails TreeError.leaves_out(2)
+  expect graph.watch_tree([0, 1, 2]) fails TreeError.too_many_links
+  expect graph.watch_tree([1, 2]) fails NotOptimal { cheaper: best }
+}
+
 test "a tree's largest prices don't overflow" {
   lowest = -max_total_price + 1
   watch = graph_of(2, [(0, 1, lowest), (0, 1, 1), (1, 1, 0)]).watch_tree([0])
