@@ -23,8 +23,10 @@ spec fn Detours.can_take(self, bridge: Int) -> Bool {
 spec fn Detours.progress(self, node: Int) -> Int { @outward.weight(node) - @homeward.weight(node) }
 
 // The way to a node keeps to the route as far as the node's place, and never comes back to it.
-proof fn way_in_leaves_route(detours: Detours, route: [Int], stops: [Int], node: Int) {
-  require detours.follow(route, stops), detours.outward.reach(node)
+proof fn way_in_leaves_route(detours: Detours, route: [Int], node: Int) {
+  spec stops = stops_of(detours.links, detours.from, route)
+
+  require detours.have_accepted(route), detours.outward.reach(node)
 
   spec place = detours.place(node)
   claim 0 <= place <= route.size and detours.homeward.reach(node)
@@ -37,7 +39,7 @@ proof fn way_in_leaves_route(detours: Detours, route: [Int], stops: [Int], node:
   prove detours.outward.adds_up(links, detours.is_on_route, detours.from, node)
   last = detours.outward.last_link(node) else return
   previous = across(links, last, node)
-  way_in_leaves_route(detours, route, stops, previous)
+  way_in_leaves_route(detours, route, previous)
   prove detours.way_in(node) == detours.way_in(previous) + [last]
   prove detours.homeward.is_link_relaxed(links, detours.is_on_route, previous, last)
   prove detours.progress(node) >= detours.progress(previous)
@@ -45,11 +47,15 @@ proof fn way_in_leaves_route(detours: Detours, route: [Int], stops: [Int], node:
 }
 
 // The way home from a node that's past a stop doesn't go back to it.
-proof fn way_home_avoids(detours: Detours, route: [Int], stops: [Int], at: Int, node: Int) {
-  require detours.follow(route, stops), 0 <= at < route.size
+proof fn way_home_avoids(detours: Detours, route: [Int], at: Int, node: Int) {
+  spec stops = stops_of(detours.links, detours.from, route)
+
+  require detours.have_accepted(route), 0 <= at < route.size
   require detours.outward.reach(node), detours.homeward.reach(node)
   require detours.progress(node) > detours.progress(stops[at])
+
   claim not detours.way_home(node).has(route[at])
+
   decreases max(detours.homeward.weight(node), 0)
 
   links = detours.links
@@ -61,7 +67,7 @@ proof fn way_home_avoids(detours: Detours, route: [Int], stops: [Int], at: Int, 
 
   // The step is a link's length nearer the end, and at most that much nearer the start.
   prove detours.progress(next) >= detours.progress(node)
-  way_home_avoids(detours, route, stops, at, next)
+  way_home_avoids(detours, route, at, next)
 }
 
 // The way to a node that another way passes is a part of that way.
@@ -92,7 +98,6 @@ proof fn way_has_earlier_ways(
 proof fn ways_dont_meet(
   detours: Detours,
   route: [Int],
-  stops: [Int],
   cost: Int,
   at: Int,
   finding: Finding,
@@ -103,7 +108,7 @@ proof fn ways_dont_meet(
   spec way_in = detours.way_in(detours.near(bridge))
   spec way_home = detours.way_home(detours.far(bridge))
 
-  require detours.follow(route, stops), 0 <= at < route.size, detours.is_finding(cost, at, finding)
+  require detours.have_accepted(route), 0 <= at < route.size, detours.is_finding(cost, at, finding)
   require finding.fallback is :replaced(found) and found.bridge == bridge
   require detours.homeward.reach(detours.far(bridge)),
     not way_in.has(route[at]),
@@ -126,7 +131,7 @@ proof fn ways_dont_meet(
   prove effort_of(links, is_on_route, rival)
     == detours.outward.length(node).effort() + detours.homeward.length(node).effort()
   prove detours.homeward.adds_up(links, is_on_route, to, to)
-  gap_is_crossed(detours, route, stops, cost, at, finding, to, rival)
+  gap_is_crossed(detours, route, cost, at, finding, to, rival)
 }
 
 // Two routes that share no node make one when a link joins their ends.
@@ -167,19 +172,12 @@ proof fn effort_counts_new_links(links: [Link], is_on_route: [Bool], route: [Int
   }
 }
 
-proof fn detour_is_real(
-  detours: Detours,
-  route: [Int],
-  stops: [Int],
-  at: Int,
-  finding: Finding,
-  bridge: Int,
-) {
+proof fn detour_is_real(detours: Detours, route: [Int], at: Int, finding: Finding, bridge: Int) {
   spec links = detours.links
   spec cost = cost_of(links, route)
   spec detour = detours.links_by(bridge)
 
-  require detours.follow(route, stops), 0 <= at < route.size, detours.is_finding(cost, at, finding)
+  require detours.have_accepted(route), 0 <= at < route.size, detours.is_finding(cost, at, finding)
   require finding.link == route[at], finding.fallback is :replaced(found) and found.bridge == bridge
 
   claim finding.has_detour(links, detours.from, detours.to, route, detour)
@@ -189,9 +187,9 @@ proof fn detour_is_real(
   (near, far) = (detours.near(bridge), detours.far(bridge))
   sound_ways_lead_back(detours.outward, links, is_on_route, from)
   sound_ways_lead_back(detours.homeward, links, is_on_route, to)
-  way_in_leaves_route(detours, route, stops, near)
-  way_in_leaves_route(detours, route, stops, far)
-  way_home_avoids(detours, route, stops, at, far)
+  way_in_leaves_route(detours, route, near)
+  way_in_leaves_route(detours, route, far)
+  way_home_avoids(detours, route, at, far)
   prove not detour.has(route[at])
 
   way_is_route(detours.outward, links, is_on_route, from, near)
@@ -199,7 +197,7 @@ proof fn detour_is_real(
   prove every node in stops_of(links, from, detours.way_in(near)) {
     not stops_of(links, to, detours.way_home(far)).has(node)
   } by {
-    ways_dont_meet(detours, route, stops, cost, at, finding, bridge, node)
+    ways_dont_meet(detours, route, cost, at, finding, bridge, node)
   }
 
   bridged_route_is_simple(
@@ -221,19 +219,13 @@ proof fn detour_is_real(
         or count_new_links(route, rival) >= count_new_links(route, detour)
     }
   } by {
-    gap_is_crossed(detours, route, stops, cost, at, finding, to, rival)
+    gap_is_crossed(detours, route, cost, at, finding, to, rival)
     effort_counts_new_links(links, is_on_route, route, rival)
   }
 }
 
-proof fn detours_are_real(
-  detours: Detours,
-  route: [Int],
-  stops: [Int],
-  cost: Int,
-  findings: [Finding],
-) {
-  require detours.follow(route, stops), detours.are_findings(route, cost, findings)
+proof fn detours_are_real(detours: Detours, route: [Int], cost: Int, findings: [Finding]) {
+  require detours.have_accepted(route), detours.are_findings(route, cost, findings)
   require cost == cost_of(detours.links, route)
   claim every finding in findings {
     if finding.fallback is :replaced(found) {
@@ -261,7 +253,7 @@ proof fn detours_are_real(
     }
   } by {
     if finding.fallback is :replaced(found) {
-      detour_is_real(detours, route, stops, at, finding, found.bridge)
+      detour_is_real(detours, route, at, finding, found.bridge)
     }
   }
 }

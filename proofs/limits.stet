@@ -75,36 +75,41 @@ proof fn way_fits(ways: Ways, links: [Link], is_on_route: [Bool], start: Int, no
 }
 
 // Whether both searches have reached the node, by ways that are within the limits.
-spec fn Detours.node_fits(self, last_place: Int, node: Int) -> Bool {
+spec fn Detours.node_fits(self, node: Int) -> Bool {
   @outward.reach(node)
     and @homeward.reach(node)
     and @outward.length(node).is_within(@links)
     and @homeward.length(node).is_within(@links)
-    and @place(node) <= last_place
 }
 
 // Whether a link's offer can be worked out.
-spec fn Detours.link_fits(self, last_place: Int, number: Int) -> Bool {
+spec fn Detours.link_fits(self, number: Int) -> Bool {
   link = @links.get(number) else return false
   0 <= link.a < @outward.arrivals.size
     and link.price >= 0
     and (not (@outward.reach(link.a) or @outward.reach(link.b))
-      or (@node_fits(last_place, link.a) and @node_fits(last_place, link.b)))
+      or (@node_fits(link.a) and @node_fits(link.b)))
     and (not @is_bypass(number)
       or @outward.length(@near(number)).cost + link.price <= max_total_price)
 }
 
-spec fn Detours.fit(self, last_place: Int) -> Bool {
+// Whether every link's offer, or its entry in the watch list, can be worked out.
+spec fn Detours.fit(self) -> Bool {
   @is_on_route.size == @links.size
     and total_price(@links) <= max_total_price
-    and every number in 0..@links.size { @link_fits(last_place, number) }
+    and every number in 0..@links.size { @link_fits(number) }
 }
 
-proof fn reached_node_fits(detours: Detours, route: [Int], stops: [Int], node: Int) {
-  require detours.follow(route, stops), detours.outward.reach(node)
-  claim detours.node_fits(route.size, node)
+// Whether every bypass ends at a place that the route has.
+spec fn Detours.have_places_on(self, route: [Int]) -> Bool {
+  every number in 0..@links.size { not @is_bypass(number) or @place(@far(number)) <= route.size }
+}
 
-  way_in_leaves_route(detours, route, stops, node)
+proof fn reached_node_fits(detours: Detours, route: [Int], node: Int) {
+  require detours.have_accepted(route), detours.outward.reach(node)
+  claim detours.node_fits(node)
+
+  way_in_leaves_route(detours, route, node)
   way_fits(detours.outward, detours.links, detours.is_on_route, detours.from, node)
 }
 
@@ -126,22 +131,28 @@ proof fn bypass_fits(detours: Detours, number: Int) {
   distinct_links_fit(links, detours.way_in(near) + [number])
 }
 
-proof fn offers_fit(detours: Detours, route: [Int], stops: [Int]) {
+proof fn offers_fit(detours: Detours, route: [Int]) {
   spec links = detours.links
 
-  require detours.follow(route, stops), total_price(links) <= max_total_price
+  require detours.have_accepted(route), total_price(links) <= max_total_price
   require every link in links { 0 <= link.a < detours.outward.arrivals.size }
 
-  claim detours.fit(route.size)
+  claim detours.fit() and detours.have_places_on(route)
   claim every number in route {
     0 <= number < links.size and price_of(links, number) <= cost_of(links, route)
   }
 
-  prove every number, link in links { detours.link_fits(route.size, number) } by {
+  prove every number, link in links { detours.link_fits(number) } by {
     if detours.outward.reach(link.a) or detours.outward.reach(link.b) {
       prove is_end(links, number, link.a) and is_end(links, number, link.b)
-      reached_node_fits(detours, route, stops, link.a)
+      reached_node_fits(detours, route, link.a)
       if detours.is_bypass(number) { bypass_fits(detours, number) }
     }
+  }
+
+  prove every number in 0..links.size {
+    if detours.is_bypass(number) { detours.place(detours.far(number)) <= route.size }
+  } by {
+    way_in_leaves_route(detours, route, detours.far(number))
   }
 }

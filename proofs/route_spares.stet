@@ -38,21 +38,15 @@ spec fn Detours.is_spare(self, cost: Int, spare: Spare) -> Bool {
   }
 }
 
-// Whether these are the searches that accepted a route.
-spec fn Detours.are_of(self, route: [Int]) -> Bool {
-  @follow(route, stops_of(@links, @from, route))
-    and @fit(route.size)
-    and @outward.length(@to).cost == cost_of(@links, route)
-}
-
 // The best ways to and from a node make a route, so they cost at least what the best does.
 proof fn no_node_is_a_shortcut(detours: Detours, route: [Int], node: Int) {
-  require detours.are_of(route), detours.outward.reach(node)
+  require detours.have_accepted(route), detours.outward.reach(node)
   claim detours.homeward.reach(node)
   claim detours.outward.length(node).cost + detours.homeward.length(node).cost
     >= cost_of(detours.links, route)
 
   (links, is_on_route, from, to) = (detours.links, detours.is_on_route, detours.from, detours.to)
+  way_in_leaves_route(detours, route, node)
   way_is_route(detours.outward, links, is_on_route, from, node)
   way_is_route(detours.homeward, links, is_on_route, to, node)
   route_reverses(links, to, node, detours.way_home(node))
@@ -73,7 +67,7 @@ proof fn link_is_paid_for(
 ) {
   spec links = detours.links
 
-  require detours.are_of(route), 0 <= number < links.size, price >= 0
+  require detours.have_accepted(route), 0 <= number < links.size, price >= 0
   require is_route(links, detours.from, node, other), other.has(number)
 
   spec link = links[number]
@@ -90,6 +84,7 @@ proof fn link_is_paid_for(
   before = across(links, last, node)
   so_far = other[..other.size - 1]
   way_is_cheapest(detours.outward, links, detours.is_on_route, detours.from, before, so_far)
+  way_in_leaves_route(detours, route, node)
   prove detours.homeward.is_link_relaxed(links, detours.is_on_route, node, last)
   if so_far.has(number) {
     link_is_paid_for(detours, route, number, price, before, so_far)
@@ -106,7 +101,9 @@ spec fn Detours.effort_from(self, number: Int, end: Int) -> Int {
 proof fn link_takes_effort(detours: Detours, route: [Int], number: Int, node: Int, other: [Int]) {
   spec links = detours.links
 
-  require detours.are_of(route), is_route(links, detours.from, node, other), other.has(number)
+  require detours.have_accepted(route),
+    is_route(links, detours.from, node, other),
+    other.has(number)
 
   claim effort_of(links, detours.is_on_route, other) + detours.homeward.length(node).effort()
     >= min(
@@ -123,6 +120,7 @@ proof fn link_takes_effort(detours: Detours, route: [Int], number: Int, node: In
     way_is_cheapest(detours.outward, links, detours.is_on_route, detours.from, before, so_far)
   } else {
     way_is_cheapest(detours.outward, links, detours.is_on_route, detours.from, node, other)
+    way_in_leaves_route(detours, route, node)
     prove detours.homeward.is_link_relaxed(links, detours.is_on_route, node, last)
     link_takes_effort(detours, route, number, before, so_far)
   }
@@ -140,7 +138,7 @@ proof fn challenger_is_real(detours: Detours, route: [Int], number: Int) {
   spec links = detours.links
   spec challenger = detours.links_through(number)
 
-  require detours.are_of(route), detours.is_rival(route, number)
+  require detours.have_accepted(route), detours.is_rival(route, number)
 
   claim detours.can_pass(number) and is_simple_route(links, detours.from, detours.to, challenger)
   claim cost_of(links, challenger) == detours.cost_around(number) + price_of(links, number)
@@ -182,7 +180,7 @@ proof fn challenger_has_fewest_new_links(
   spec links = detours.links
   spec challenger = detours.links_through(number)
 
-  require detours.are_of(route), detours.is_rival(route, number)
+  require detours.have_accepted(route), detours.is_rival(route, number)
   require is_route(links, detours.from, detours.to, other), other.has(number)
 
   claim cost_of(links, other) > cost_of(links, challenger)
@@ -210,7 +208,7 @@ proof fn route_spare_is_bounded(
   spec links = detours.links
   spec cost = cost_of(links, route)
 
-  require detours.are_of(route), detours.is_spare(cost, spare), price >= 0
+  require detours.have_accepted(route), detours.is_spare(cost, spare), price >= 0
   require is_route(links, detours.from, detours.to, other), other.has(spare.link)
 
   claim spare.prices.lowest is some(lowest)
@@ -227,7 +225,8 @@ proof fn route_spare_is_right(graph: Graph, detours: Detours, report: Report, sp
   spec route = report.plan.links
   spec problem = Problem { graph, trip: (detours.from, detours.to) }
 
-  require links == graph.links, report.kind == :route(detours), detours.are_of(route)
+  require links == graph.links, report.kind == :route(detours)
+  require detours.have_accepted(route), detours.fit()
   require report.plan.cost == cost_of(links, route), detours.is_spare(report.plan.cost, spare)
 
   claim problem.is_spare(report, spare)
@@ -247,7 +246,7 @@ proof fn route_spare_is_right(graph: Graph, detours: Detours, report: Report, sp
   }
 
   :rival(rival) = spare.standing else return
-  prove detours.link_fits(route.size, spare.link)
+  prove detours.link_fits(spare.link)
   challenger_is_real(detours, route, spare.link)
   challenger = detours.links_through(spare.link)
   prove every other: List<Int> {

@@ -141,28 +141,32 @@ spec fn Detours.are_findings(self, route: [Int], cost: Int, findings: [Finding])
   }
 }
 
-// What's known once a route has been accepted.
-spec fn Detours.follow(self, route: [Int], stops: [Int]) -> Bool {
+// Whether these are the searches that accepted a route: both are finished, both keep to it, and
+// it costs what the best way does.
+spec fn Detours.have_accepted(self, route: [Int]) -> Bool {
+  stops = stops_of(@links, @from, route)
   are_stops(@links, @from, @to, route, stops)
     and marks_just(@links, @is_on_route, route)
     and @outward.are_best(@links, @is_on_route, @from)
     and @homeward.are_best(@links, @is_on_route, @to)
     and @outward.follow(@links, route, stops)
+    and @outward.length(@to).cost == cost_of(@links, route)
     and (every stop in stops { @homeward.reach(stop) })
     and every at in 0..route.size {
       @homeward.weight(stops[at]) > @homeward.weight(stops[at + 1])
     }
 }
 
-proof fn searches_follow_route(detours: Detours, route: [Int], stops: [Int]) {
+proof fn searches_follow_route(detours: Detours, route: [Int]) {
   spec links = detours.links
+  spec stops = stops_of(links, detours.from, route)
 
   require are_stops(links, detours.from, detours.to, route, stops)
   require detours.outward.are_along(links, detours.is_on_route, route, stops)
   require detours.homeward.are_best(links, detours.is_on_route, detours.to)
-  require detours.outward.length(detours.to).cost >= cost_of(links, route)
+  require detours.outward.length(detours.to).cost == cost_of(links, route)
 
-  claim detours.follow(route, stops)
+  claim detours.have_accepted(route)
 
   search_follows_route(
     detours.outward, links, detours.is_on_route, detours.from, detours.to, route, stops,
@@ -208,7 +212,6 @@ proof fn searches_follow_route(detours: Detours, route: [Int], stops: [Int]) {
 proof fn gap_is_crossed(
   detours: Detours,
   route: [Int],
-  stops: [Int],
   cost: Int,
   at: Int,
   finding: Finding,
@@ -217,7 +220,7 @@ proof fn gap_is_crossed(
 ) {
   spec links = detours.links
 
-  require detours.follow(route, stops), 0 <= at < route.size, detours.is_finding(cost, at, finding)
+  require detours.have_accepted(route), 0 <= at < route.size, detours.is_finding(cost, at, finding)
   require is_route(links, detours.from, node, rival), not rival.has(route[at])
   require detours.place(node) > at, detours.homeward.reach(node)
 
@@ -235,7 +238,7 @@ proof fn gap_is_crossed(
   way_is_cheapest(detours.outward, links, detours.is_on_route, detours.from, before, so_far)
   prove detours.homeward.is_link_relaxed(links, detours.is_on_route, node, last)
   if detours.place(before) > at {
-    gap_is_crossed(detours, route, stops, cost, at, finding, before, so_far)
+    gap_is_crossed(detours, route, cost, at, finding, before, so_far)
   } else {
     // This step crosses the gap, which no other link of the route does, so it's a bridge.
     prove not route.has(last)
@@ -246,13 +249,11 @@ proof fn gap_is_crossed(
 proof fn route_report_is_right(
   detours: Detours,
   route: [Int],
-  stops: [Int],
   findings: [Finding],
   report: Report,
 ) {
-  require detours.follow(route, stops), is_route(detours.links, detours.from, detours.to, route)
+  require detours.have_accepted(route), is_route(detours.links, detours.from, detours.to, route)
   require detours.are_findings(route, report.plan.cost, findings)
-  require detours.outward.length(detours.to).cost == report.plan.cost
   require report.plan.links == route, report.plan.cost == cost_of(detours.links, route)
   require is_permutation(report.ranked, findings)
   claim every finding in report.ranked { finding.has_full_range(detours.links, 0) }
@@ -273,7 +274,7 @@ proof fn route_report_is_right(
     way_is_cheapest(detours.outward, links, detours.is_on_route, detours.from, detours.to, rival)
     prove every at, finding in findings { finding.withstands(links, route, rival) } by {
       if not rival.has(finding.link) {
-        gap_is_crossed(detours, route, stops, report.plan.cost, at, finding, detours.to, rival)
+        gap_is_crossed(detours, route, report.plan.cost, at, finding, detours.to, rival)
       } else {
         repeats_are_wasted(
           detours.outward, links, detours.is_on_route, detours.from, detours.to, rival,

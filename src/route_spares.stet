@@ -29,7 +29,7 @@ pub fn Graph.watch_route(self, from: Int, to: Int, route: [Int]) -> Watch
 
 // Returns an entry for each link that isn't the route's, in order of their numbers.
 fn Detours.spares(self, cost: Int) -> List<Spare> {
-  proved require @fit(1 << 63) and cost >= 0
+  proved require @fit() and cost >= 0
   claim lists_unmarked(@is_on_route, result, @links.size)
   claim every spare in result { @is_spare(cost, spare) }
 
@@ -44,7 +44,7 @@ fn Detours.spares(self, cost: Int) -> List<Spare> {
 // A link is a rival if the ways to and from it cost less than the route. Such ways can't meet,
 // since turning off where they did would beat the route.
 fn Detours.spare(self, number: Int, cost: Int) -> Spare {
-  proved require @fit(1 << 63) and cost >= 0 and 0 <= number < @links.size
+  proved require @fit() and cost >= 0 and 0 <= number < @links.size
   claim result.link == number and @is_spare(cost, result)
 
   link = @links[number]

@@ -92,7 +92,8 @@ pub fn Graph.assess_route(self, from: Int, to: Int, route: [Int]) -> Report
     result.kind is :route(detours)
       and detours.links == @links
       and (detours.from, detours.to) == (from, to)
-      and detours.are_of(route)
+      and detours.have_accepted(route)
+      and detours.fit()
   }
 
   @check_trip(from, to)
@@ -118,16 +119,16 @@ pub fn Graph.assess_route(self, from: Int, to: Int, route: [Int]) -> Report
 
   homeward = @search(to, is_on_route)
   detours = Detours { links: @links, from, to, is_on_route, outward, homeward }
-  proof searches_follow_route(detours, route, stops)
+  proof searches_follow_route(detours, route)
 
-  proof offers_fit(detours, route, stops)
+  proof offers_fit(detours, route)
   findings = detours.findings(route, cost)
-  proof detours_are_real(detours, route, stops, cost, findings)
+  proof detours_are_real(detours, route, cost, findings)
   prove findings.map(finding => finding.link) == route
   spec searched = detours
   spec unranked = findings
   report = Report.new(Plan { links: route, cost }, findings, :route(detours))
-  proof route_report_is_right(searched, route, stops, unranked, report)
+  proof route_report_is_right(searched, route, unranked, report)
   proof ranges_are_widest(@links, report, 0)
   report
 }
@@ -193,7 +194,7 @@ data Detours {
 
 // Returns a finding for each of the route's links, in the same order.
 fn Detours.findings(self, route: [Int], cost: Int) -> List<Finding> {
-  proved require @fit(route.size) and cost >= 0
+  proved require @fit() and @have_places_on(route) and cost >= 0
   proved require every number in route {
     0 <= number < @links.size and price_of(@links, number) <= cost
   }
@@ -233,7 +234,7 @@ fn Detours.findings(self, route: [Int], cost: Int) -> List<Finding> {
 // A node's place is the stop where the best way to it leaves the route. A link between two places
 // offers a detour round the part of the route that lies between them.
 fn Detours.offers(self) -> List<Offer> {
-  proved require @fit(1 << 63)
+  proved require @fit()
   claim are_in_link_order(result)
   claim every offer in result { @is_offer(offer) }
   claim every number in 0..@links.size {
