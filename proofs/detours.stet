@@ -2,22 +2,6 @@
 // twice.
 part of detour
 
-spec fn Detours.way_in(self, node: Int) -> [Int] { @outward.links_to(@links, node) }
-
-// The best way between a node and the route's end, beginning at that end.
-spec fn Detours.way_home(self, node: Int) -> [Int] { @homeward.links_to(@links, node) }
-
-spec fn Detours.links_by(self, bridge: Int) -> [Int] {
-  @way_in(@near(bridge)) + [bridge] + @way_home(@far(bridge)).reversed()
-}
-
-spec fn Detours.can_take(self, bridge: Int) -> Bool {
-  @outward.lead_back(@links)
-    and @homeward.lead_back(@links)
-    and @is_bypass(bridge)
-    and @homeward.reach(@far(bridge))
-}
-
 // How much nearer a node is to the end than to the start. This rises with each of the route's
 // links, and never falls on a best way from the start, or on one to the end.
 spec fn Detours.progress(self, node: Int) -> Int { @outward.weight(node) - @homeward.weight(node) }
@@ -105,23 +89,20 @@ proof fn ways_dont_meet(
   node: Int,
 ) {
   spec links = detours.links
-  spec way_in = detours.way_in(detours.near(bridge))
-  spec way_home = detours.way_home(detours.far(bridge))
+  spec passage = detours.in_route_order(bridge)
 
   require detours.have_accepted(route), 0 <= at < route.size, detours.is_finding(cost, at, finding)
   require finding.fallback is :replaced(found) and found.bridge == bridge
-  require detours.homeward.reach(detours.far(bridge)),
-    not way_in.has(route[at]),
-    not way_home.has(route[at])
+  require detours.homeward.reach(passage.far)
+  require not detours.way_in(passage.near).has(route[at])
+  require not detours.way_home(passage.far).has(route[at])
 
-  claim not (stops_of(links, detours.from, way_in).has(node)
-    and stops_of(links, detours.to, way_home).has(node))
+  claim not detours.meet_at(passage, node)
 
-  if not stops_of(links, detours.from, way_in).has(node) { return }
-  if not stops_of(links, detours.to, way_home).has(node) { return }
+  if not detours.meet_at(passage, node) { return }
   (is_on_route, from, to) = (detours.is_on_route, detours.from, detours.to)
-  way_has_earlier_ways(detours.outward, links, is_on_route, from, detours.near(bridge), node)
-  way_has_earlier_ways(detours.homeward, links, is_on_route, to, detours.far(bridge), node)
+  way_has_earlier_ways(detours.outward, links, is_on_route, from, passage.near, node)
+  way_has_earlier_ways(detours.homeward, links, is_on_route, to, passage.far, node)
   way_is_route(detours.outward, links, is_on_route, from, node)
   way_is_route(detours.homeward, links, is_on_route, to, node)
   route_reverses(links, to, node, detours.way_home(node))
@@ -134,83 +115,37 @@ proof fn ways_dont_meet(
   gap_is_crossed(detours, route, cost, at, finding, to, rival)
 }
 
-// Two routes that share no node make one when a link joins their ends.
-proof fn bridged_route_is_simple(
-  links: [Link],
-  from: Int,
-  to: Int,
-  near: Int,
-  bridge: Int,
-  way_in: [Int],
-  way_home: [Int],
-) {
-  spec far = across(links, bridge, near)
-
-  require is_end(links, bridge, near)
-  require is_simple_route(links, from, near, way_in), is_simple_route(links, to, far, way_home)
-  require every node in stops_of(links, from, way_in) {
-    not stops_of(links, to, way_home).has(node)
-  }
-
-  claim is_simple_route(links, from, to, way_in + [bridge] + way_home.reversed())
-
-  route_reverses(links, to, far, way_home)
-  route_has_stops(links, from, near, way_in)
-  stops = stops_of(links, from, way_in) + stops_of(links, far, way_home.reversed())
-  stops_make_route(links, from, to, way_in + [bridge] + way_home.reversed(), stops)
-  prove stops.all_distinct(node => node)
-}
-
-proof fn effort_counts_new_links(links: [Link], is_on_route: [Bool], route: [Int], plan: [Int]) {
-  require marks_just(links, is_on_route, route), every number in route { 0 <= number < links.size }
-  claim effort_of(links, is_on_route, plan)
-    == (cost_of(links, plan) << 66) + count_new_links(route, plan)
-  decreases plan.size
-
-  if plan.size > 0 {
-    effort_counts_new_links(links, is_on_route, route, plan[..plan.size - 1])
-  }
+// Whether the route through the finding's bridge, if it has one, can be spelled out and is its
+// detour.
+spec fn Detours.have_detour(self, route: [Int], finding: Finding) -> Bool {
+  :replaced(found) = finding.fallback else return true
+  passage = @in_route_order(found.bridge)
+  @is_bypass(found.bridge)
+    and @can_go_through(passage)
+    and finding.has_detour(@links, @from, @to, route, @links_through(passage))
 }
 
 proof fn detour_is_real(detours: Detours, route: [Int], at: Int, finding: Finding, bridge: Int) {
   spec links = detours.links
   spec cost = cost_of(links, route)
-  spec detour = detours.links_by(bridge)
+  spec passage = detours.in_route_order(bridge)
+  spec detour = detours.links_through(passage)
 
   require detours.have_accepted(route), 0 <= at < route.size, detours.is_finding(cost, at, finding)
   require finding.link == route[at], finding.fallback is :replaced(found) and found.bridge == bridge
 
-  claim finding.has_detour(links, detours.from, detours.to, route, detour)
-  claim detours.can_take(bridge)
+  claim detours.have_detour(route, finding)
 
   (is_on_route, from, to) = (detours.is_on_route, detours.from, detours.to)
-  (near, far) = (detours.near(bridge), detours.far(bridge))
-  sound_ways_lead_back(detours.outward, links, is_on_route, from)
-  sound_ways_lead_back(detours.homeward, links, is_on_route, to)
-  way_in_leaves_route(detours, route, near)
-  way_in_leaves_route(detours, route, far)
-  way_home_avoids(detours, route, at, far)
+  way_in_leaves_route(detours, route, passage.near)
+  way_in_leaves_route(detours, route, passage.far)
+  way_home_avoids(detours, route, at, passage.far)
   prove not detour.has(route[at])
-
-  way_is_route(detours.outward, links, is_on_route, from, near)
-  way_is_route(detours.homeward, links, is_on_route, to, far)
-  prove every node in stops_of(links, from, detours.way_in(near)) {
-    not stops_of(links, to, detours.way_home(far)).has(node)
-  } by {
+  prove every node: Int { not detours.meet_at(passage, node) } by {
     ways_dont_meet(detours, route, cost, at, finding, bridge, node)
   }
 
-  bridged_route_is_simple(
-    links,
-    from,
-    to,
-    near,
-    bridge,
-    detours.way_in(near),
-    detours.way_home(far),
-  )
-  prove cost_of(links, detour) == detours.cost_by(bridge)
-  prove effort_of(links, is_on_route, detour) == detours.effort_by(bridge)
+  route_through_is_real(detours, route, passage)
   effort_counts_new_links(links, is_on_route, route, detour)
   prove detours.homeward.adds_up(links, is_on_route, to, to)
   prove every rival: List<Int> {
@@ -227,31 +162,9 @@ proof fn detour_is_real(detours: Detours, route: [Int], at: Int, finding: Findin
 proof fn detours_are_real(detours: Detours, route: [Int], cost: Int, findings: [Finding]) {
   require detours.have_accepted(route), detours.are_findings(route, cost, findings)
   require cost == cost_of(detours.links, route)
-  claim every finding in findings {
-    if finding.fallback is :replaced(found) {
-      detours.can_take(found.bridge)
-        and finding.has_detour(
-          detours.links,
-          detours.from,
-          detours.to,
-          route,
-          detours.links_by(found.bridge),
-        )
-    }
-  }
+  claim every finding in findings { detours.have_detour(route, finding) }
 
-  prove every at, finding in findings {
-    if finding.fallback is :replaced(found) {
-      detours.can_take(found.bridge)
-        and finding.has_detour(
-          detours.links,
-          detours.from,
-          detours.to,
-          route,
-          detours.links_by(found.bridge),
-        )
-    }
-  } by {
+  prove every at, finding in findings { detours.have_detour(route, finding) } by {
     if finding.fallback is :replaced(found) {
       detour_is_real(detours, route, at, finding, found.bridge)
     }

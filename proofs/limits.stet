@@ -90,7 +90,7 @@ spec fn Detours.link_fits(self, number: Int) -> Bool {
     and (not (@outward.reach(link.a) or @outward.reach(link.b))
       or (@node_fits(link.a) and @node_fits(link.b)))
     and (not @is_bypass(number)
-      or @outward.length(@near(number)).cost + link.price <= max_total_price)
+      or @outward.length(@in_route_order(number).near).cost + link.price <= max_total_price)
 }
 
 // Whether every link's offer, or its entry in the watch list, can be worked out.
@@ -102,7 +102,9 @@ spec fn Detours.fit(self) -> Bool {
 
 // Whether every bypass ends at a place that the route has.
 spec fn Detours.have_places_on(self, route: [Int]) -> Bool {
-  every number in 0..@links.size { not @is_bypass(number) or @place(@far(number)) <= route.size }
+  every number in 0..@links.size {
+    not @is_bypass(number) or @place(@in_route_order(number).far) <= route.size
+  }
 }
 
 proof fn reached_node_fits(detours: Detours, route: [Int], node: Int) {
@@ -117,7 +119,7 @@ proof fn reached_node_fits(detours: Detours, route: [Int], node: Int) {
 // it.
 proof fn bypass_fits(detours: Detours, number: Int) {
   spec links = detours.links
-  spec near = detours.near(number)
+  spec near = detours.in_route_order(number).near
 
   require detours.outward.are_sound(links, detours.is_on_route, detours.from),
     detours.is_bypass(number)
@@ -127,7 +129,8 @@ proof fn bypass_fits(detours: Detours, number: Int) {
   way_is_route(detours.outward, links, detours.is_on_route, detours.from, near)
   way_counts_links(detours.outward, links, detours.is_on_route, detours.from, near)
   simple_route_has_distinct_links(links, detours.from, near, detours.way_in(near))
-  prove detours.outward.adds_up(links, detours.is_on_route, detours.from, detours.far(number))
+  far = detours.in_route_order(number).far
+  prove detours.outward.adds_up(links, detours.is_on_route, detours.from, far)
   distinct_links_fit(links, detours.way_in(near) + [number])
 }
 
@@ -151,8 +154,10 @@ proof fn offers_fit(detours: Detours, route: [Int]) {
   }
 
   prove every number in 0..links.size {
-    if detours.is_bypass(number) { detours.place(detours.far(number)) <= route.size }
+    if detours.is_bypass(number) {
+      detours.place(detours.in_route_order(number).far) <= route.size
+    }
   } by {
-    way_in_leaves_route(detours, route, detours.far(number))
+    way_in_leaves_route(detours, route, detours.in_route_order(number).far)
   }
 }

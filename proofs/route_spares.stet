@@ -1,40 +1,12 @@
 // Why a route's spare link starts to win just below the price that the two searches give it.
 part of detour
 
-// A link's end that's cheaper to reach.
-spec fn Detours.entry(self, number: Int) -> Int {
-  link = @links.get(number) else return 0
-  if @outward.length(link.a).cost <= @outward.length(link.b).cost { link.a } else { link.b }
-}
-
-spec fn Detours.exit(self, number: Int) -> Int { across(@links, number, @entry(number)) }
-
-// The cost of the best ways to and from a link, without the link itself.
-spec fn Detours.cost_around(self, number: Int) -> Int {
-  @outward.length(@entry(number)).cost + @homeward.length(@exit(number)).cost
-}
-
-spec fn Detours.links_through(self, number: Int) -> [Int] {
-  @way_in(@entry(number)) + [number] + @way_home(@exit(number)).reversed()
-}
-
-spec fn Detours.can_pass(self, number: Int) -> Bool {
-  0 <= number < @links.size
-    and @outward.lead_back(@links)
-    and @homeward.lead_back(@links)
-    and @outward.reach(@entry(number))
-    and @outward.reach(@exit(number))
-    and @homeward.reach(@exit(number))
-}
-
 spec fn Detours.is_spare(self, cost: Int, spare: Spare) -> Bool {
   link = @links.get(spare.link) else return false
+  margin = @cost_through(@in_cost_order(spare.link)) - cost
   spare.has_full_range(@links, 0) and match spare.standing {
-    :harmless => not @outward.reach(link.a) or @cost_around(spare.link) >= cost
-    :rival(rival) => @outward.reach(link.a)
-      and rival.displaces is none
-      and spare.prices.lowest is some(lowest)
-      and lowest == cost - @cost_around(spare.link)
+    :harmless => not @outward.reach(link.a) or margin >= link.price
+    :rival(rival) => @outward.reach(link.a) and rival.displaces is none and rival.margin == margin
   }
 }
 
@@ -91,25 +63,16 @@ proof fn link_is_paid_for(
   }
 }
 
-// The least effort of a route that crosses a link from this end.
-spec fn Detours.effort_from(self, number: Int, end: Int) -> Int {
-  @outward.length(end).effort()
-    + link_effort(@links, @is_on_route, number)
-    + @homeward.length(across(@links, number, end)).effort()
-}
-
 proof fn link_takes_effort(detours: Detours, route: [Int], number: Int, node: Int, other: [Int]) {
   spec links = detours.links
+  spec passage = detours.in_cost_order(number)
 
   require detours.have_accepted(route),
     is_route(links, detours.from, node, other),
     other.has(number)
 
   claim effort_of(links, detours.is_on_route, other) + detours.homeward.length(node).effort()
-    >= min(
-      detours.effort_from(number, detours.entry(number)),
-      detours.effort_from(number, detours.exit(number)),
-    )
+    >= min(detours.effort_through(passage), detours.effort_through(passage.reversed()))
 
   decreases other.size
 
@@ -126,49 +89,32 @@ proof fn link_takes_effort(detours: Detours, route: [Int], number: Int, node: In
   }
 }
 
-// What makes a link a rival.
+// Whether the route through a link would be cheaper than this one, if the link were free.
 spec fn Detours.is_rival(self, route: [Int], number: Int) -> Bool {
+  passage = @in_cost_order(number)
   0 <= number < @links.size
-    and @outward.reach(@entry(number))
-    and @outward.reach(@exit(number))
-    and @cost_around(number) < cost_of(@links, route)
+    and @outward.reach(passage.near)
+    and @outward.reach(passage.far)
+    and @cost_through(passage) - price_of(@links, number) < cost_of(@links, route)
 }
 
 proof fn challenger_is_real(detours: Detours, route: [Int], number: Int) {
-  spec links = detours.links
-  spec challenger = detours.links_through(number)
+  spec passage = detours.in_cost_order(number)
 
   require detours.have_accepted(route), detours.is_rival(route, number)
 
-  claim detours.can_pass(number) and is_simple_route(links, detours.from, detours.to, challenger)
-  claim cost_of(links, challenger) == detours.cost_around(number) + price_of(links, number)
-  claim effort_of(links, detours.is_on_route, challenger)
-    == detours.effort_from(number, detours.entry(number))
-
-  (is_on_route, from, to) = (detours.is_on_route, detours.from, detours.to)
-  (near, far) = (detours.entry(number), detours.exit(number))
-  sound_ways_lead_back(detours.outward, links, is_on_route, from)
-  sound_ways_lead_back(detours.homeward, links, is_on_route, to)
-  no_node_is_a_shortcut(detours, route, far)
-  way_is_route(detours.outward, links, is_on_route, from, near)
-  way_is_route(detours.homeward, links, is_on_route, to, far)
+  claim detours.have_route_through(passage)
 
   // If the two ways met at a node, it would be a shortcut.
-  prove every node in stops_of(links, from, detours.way_in(near)) {
-    not stops_of(links, to, detours.way_home(far)).has(node)
-  } by {
-    no_node_is_a_shortcut(detours, route, node)
+  (links, is_on_route) = (detours.links, detours.is_on_route)
+  no_node_is_a_shortcut(detours, route, passage.far)
+  way_is_route(detours.outward, links, is_on_route, detours.from, passage.near)
+  way_is_route(detours.homeward, links, is_on_route, detours.to, passage.far)
+  prove every node: Int { not detours.meet_at(passage, node) } by {
+    if detours.meet_at(passage, node) { no_node_is_a_shortcut(detours, route, node) }
   }
 
-  bridged_route_is_simple(
-    links,
-    from,
-    to,
-    near,
-    number,
-    detours.way_in(near),
-    detours.way_home(far),
-  )
+  route_through_is_real(detours, route, passage)
 }
 
 proof fn challenger_has_fewest_new_links(
@@ -178,7 +124,8 @@ proof fn challenger_has_fewest_new_links(
   other: [Int],
 ) {
   spec links = detours.links
-  spec challenger = detours.links_through(number)
+  spec passage = detours.in_cost_order(number)
+  spec challenger = detours.links_through(passage)
 
   require detours.have_accepted(route), detours.is_rival(route, number)
   require is_route(links, detours.from, detours.to, other), other.has(number)
@@ -186,11 +133,10 @@ proof fn challenger_has_fewest_new_links(
   claim cost_of(links, other) > cost_of(links, challenger)
     or count_new_links(route, other) >= count_new_links(route, challenger)
 
-  (near, far) = (detours.entry(number), detours.exit(number))
-  no_node_is_a_shortcut(detours, route, near)
+  no_node_is_a_shortcut(detours, route, passage.near)
 
   // Crossing the link the other way costs more.
-  prove detours.effort_from(number, near) <= detours.effort_from(number, far)
+  prove detours.effort_through(passage) <= detours.effort_through(passage.reversed())
 
   challenger_is_real(detours, route, number)
   link_takes_effort(detours, route, number, detours.to, other)
@@ -248,7 +194,7 @@ proof fn route_spare_is_right(graph: Graph, detours: Detours, report: Report, sp
   :rival(rival) = spare.standing else return
   prove detours.link_fits(spare.link)
   challenger_is_real(detours, route, spare.link)
-  challenger = detours.links_through(spare.link)
+  challenger = detours.links_through(detours.in_cost_order(spare.link))
   prove every other: List<Int> {
     if is_route(links, detours.from, detours.to, other) and other.has(spare.link) {
       cost_of(links, other) > cost_of(links, challenger)

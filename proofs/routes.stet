@@ -69,68 +69,53 @@ proof fn below_on_route(parents: [Int], place: Int, cut: Int) {
   if place > cut { below_on_route(parents, place - 1, cut) }
 }
 
-// A node's place is the stop where the best way to it leaves the route.
-spec fn Detours.place(self, node: Int) -> Int { @outward.length(node).on_route }
-
-// A link's end that has the earlier place.
-spec fn Detours.near(self, number: Int) -> Int {
-  link = @links.get(number) else return 0
-  if @place(link.a) <= @place(link.b) { link.a } else { link.b }
-}
-
-spec fn Detours.far(self, number: Int) -> Int { across(@links, number, @near(number)) }
-
 // Whether a link that isn't the route's joins two places.
 spec fn Detours.is_bypass(self, number: Int) -> Bool {
+  passage = @in_route_order(number)
   0 <= number < @links.size
     and @is_on_route.get(number) == false
-    and @outward.reach(@near(number))
-    and @outward.reach(@far(number))
-    and @place(@near(number)) < @place(@far(number))
+    and @outward.reach(passage.near)
+    and @outward.reach(passage.far)
+    and @place(passage.near) < @place(passage.far)
 }
 
 // Whether it could be the bridge for the route's link at `at`.
 spec fn Detours.spans_gap(self, number: Int, at: Int) -> Bool {
-  @is_bypass(number) and @place(@near(number)) <= at < @place(@far(number))
-}
-
-// The cost and the effort of taking the best way to a link, and the best way on from it.
-spec fn Detours.cost_by(self, number: Int) -> Int {
-  @outward.length(@near(number)).cost
-    + price_of(@links, number)
-    + @homeward.length(@far(number)).cost
-}
-
-spec fn Detours.effort_by(self, number: Int) -> Int {
-  (@cost_by(number) << 66) + @off_route_by(number) + 1
-}
-
-spec fn Detours.off_route_by(self, number: Int) -> Int {
-  @outward.length(@near(number)).off_route + @homeward.length(@far(number)).off_route
+  passage = @in_route_order(number)
+  @is_bypass(number) and @place(passage.near) <= at < @place(passage.far)
 }
 
 spec fn Detours.is_offer(self, offer: Offer) -> Bool {
+  passage = @in_route_order(offer.link)
   @is_bypass(offer.link)
-    and offer.a == @place(@near(offer.link))
-    and offer.b == @place(@far(offer.link))
-    and offer.cost == @cost_by(offer.link)
-    and offer.tie_break == @off_route_by(offer.link)
+    and offer.a == @place(passage.near)
+    and offer.b == @place(passage.far)
+    and offer.cost == @cost_through(passage)
+    and offer.tie_break
+      == @outward.length(passage.near).off_route + @homeward.length(passage.far).off_route
+}
+
+// Whether a bridge's detour costs no more than another link's, takes no more effort, and if they
+// tie, has the lower bridge.
+spec fn Detours.prefer(self, bridge: Int, other: Int) -> Bool {
+  (ours, theirs) = (@in_route_order(bridge), @in_route_order(other))
+  @cost_through(ours) <= @cost_through(theirs)
+    and @effort_through(ours) <= @effort_through(theirs)
+    and (bridge <= other or @effort_through(ours) < @effort_through(theirs))
 }
 
 // Whether the finding has the best bridge for the route's link at `at`, and the lowest of those.
 spec fn Detours.is_finding(self, cost: Int, at: Int, finding: Finding) -> Bool {
   finding.has_full_range(@links, 0)
     and (if finding.fallback is :replaced(found) {
-      @spans_gap(found.bridge, at) and cost + found.extra_cost == @cost_by(found.bridge)
+      @spans_gap(found.bridge, at)
+        and cost + found.extra_cost == @cost_through(@in_route_order(found.bridge))
     } else {
       true
     })
     and every number in 0..@links.size {
       if @spans_gap(number, at) {
-        finding.fallback is :replaced(best)
-          and @cost_by(best.bridge) <= @cost_by(number)
-          and @effort_by(best.bridge) <= @effort_by(number)
-          and (best.bridge <= number or @effort_by(best.bridge) < @effort_by(number))
+        finding.fallback is :replaced(best) and @prefer(best.bridge, number)
       }
     }
 }
@@ -226,8 +211,9 @@ proof fn gap_is_crossed(
 
   spec rest = detours.homeward.length(node)
   claim finding.fallback is :replaced(found)
-    and detours.cost_by(found.bridge) <= cost_of(links, rival) + rest.cost
-    and detours.effort_by(found.bridge)
+    and detours.cost_through(detours.in_route_order(found.bridge))
+      <= cost_of(links, rival) + rest.cost
+    and detours.effort_through(detours.in_route_order(found.bridge))
       <= effort_of(links, detours.is_on_route, rival) + rest.effort()
 
   decreases rival.size
@@ -242,7 +228,8 @@ proof fn gap_is_crossed(
   } else {
     // This step crosses the gap, which no other link of the route does, so it's a bridge.
     prove not route.has(last)
-    prove detours.near(last) == before and detours.far(last) == node and detours.spans_gap(last, at)
+    prove detours.in_route_order(last) == Passage { near: before, link: last, far: node }
+    prove detours.spans_gap(last, at)
   }
 }
 

@@ -36,14 +36,14 @@ spec fn Problem.is_finding(self, report: Report, finding: Finding) -> Bool {
 spec fn Report.links_with(self, link: Int, rival: Rival) -> [Int] {
   match @kind {
     :tree => mended(@plan.links, rival.displaces else link, link)
-    :route(detours) => detours.links_through(link)
+    :route(detours) => detours.links_through(detours.in_cost_order(link))
   }
 }
 
 // Whether there's all that `challenger` needs to spell out a rival's plan.
 spec fn PlanKind.can_challenge(self, link: Int) -> Bool {
   :route(detours) = self else return true
-  detours.can_pass(link)
+  detours.can_go_through(detours.in_cost_order(link))
 }
 
 // A plan that uses a spare link costs at least as much more than the best as the link's price is

@@ -64,7 +64,8 @@ spec fn PlanKind.can_replace(self, cost: Int, finding: Finding) -> Bool {
   :replaced(found) = finding.fallback else return true
   fits(cost + found.extra_cost) and match self {
     :tree => true
-    :route(detours) => detours.can_take(found.bridge)
+    :route(detours) => detours.is_bypass(found.bridge)
+      and detours.can_go_through(detours.in_route_order(found.bridge))
   }
 }
 
@@ -116,7 +117,7 @@ pub fn Report.without(self, link: Int) -> Plan? {
   :replaced(replacement) = finding.fallback else return none
   links = match @kind {
     :tree => @plan.links.map(number => if number == link { replacement.bridge } else { number })
-    :route(detours) => detours.by_way_of(replacement.bridge)
+    :route(detours) => detours.detour(replacement.bridge)
   }
 
   Plan { links, cost: @plan.cost + replacement.extra_cost }

@@ -69,8 +69,8 @@ fn Ways.in_cost_order(self, link: Link) -> (Int, Int) {
 }
 
 fn Detours.challenger(self, rival: Int) -> List<Int> {
-  proved require @can_pass(rival)
-  claim result == @links_through(rival)
+  proved require @can_go_through(@in_cost_order(rival))
+  claim result == @links_through(@in_cost_order(rival))
 
   (near, far) = @outward.in_cost_order(@links[rival])
   @route_through(near, rival, far)

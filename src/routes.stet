@@ -259,9 +259,9 @@ fn Detours.offers(self) -> List<Offer> {
   offers
 }
 
-fn Detours.by_way_of(self, bridge: Int) -> List<Int> {
-  proved require @can_take(bridge)
-  claim result == @links_by(bridge)
+fn Detours.detour(self, bridge: Int) -> List<Int> {
+  proved require @can_go_through(@in_route_order(bridge))
+  claim result == @links_through(@in_route_order(bridge))
 
   (near, far) = @outward.in_route_order(@links[bridge])
   @route_through(near, bridge, far)
@@ -271,7 +271,7 @@ fn Detours.by_way_of(self, bridge: Int) -> List<Int> {
 fn Detours.route_through(self, near: Int, link: Int, far: Int) -> List<Int> {
   proved require @outward.lead_back(@links) and @outward.reach(near)
   proved require @homeward.lead_back(@links) and @homeward.reach(far)
-  claim result == @way_in(near) + [link] + @way_home(far).reversed()
+  claim result == @links_through(Passage { near, link, far })
 
   way_in = @outward.links_back(@links, near).reversed()
   way_in + [link] + @homeward.links_back(@links, far)

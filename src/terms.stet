@@ -155,7 +155,7 @@ pub spec fn Report.links_without(self, finding: Finding) -> [Int] {
   :replaced(found) = finding.fallback else return []
   match @kind {
     :tree => mended(@plan.links, finding.link, found.bridge)
-    :route(detours) => detours.links_by(found.bridge)
+    :route(detours) => detours.links_through(detours.in_route_order(found.bridge))
   }
 }
 
