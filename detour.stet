@@ -11,7 +11,7 @@ import graph { UnionFind }
 
 part src/graphs, src/reports, src/search, src/cuts, src/routes, src/trees
 part src/watches, src/route_spares, src/joins, src/tree_spares, src/quotes
-part src/terms, src/watch_terms, proofs/plans, proofs/limits
+part src/terms, src/watch_terms, src/former_terms, proofs/plans, proofs/limits
 part proofs/search, proofs/following, proofs/passages, proofs/routes, proofs/detours
 part proofs/trees, proofs/mending, proofs/kruskal
 part proofs/watches, proofs/route_spares, proofs/joins, proofs/tree_spares, proofs/quotes

@@ -108,11 +108,11 @@ proof fn ways_dont_meet(
   route_reverses(links, to, node, detours.way_home(node))
   routes_join(links, from, node, to, detours.way_in(node), detours.way_home(node).reversed())
 
-  rival = detours.way_in(node) + detours.way_home(node).reversed()
-  prove effort_of(links, is_on_route, rival)
+  other = detours.way_in(node) + detours.way_home(node).reversed()
+  prove effort_of(links, is_on_route, other)
     == detours.outward.length(node).effort() + detours.homeward.length(node).effort()
   prove detours.homeward.adds_up(links, is_on_route, to, to)
-  gap_is_crossed(detours, route, cost, at, finding, to, rival)
+  gap_is_crossed(detours, route, cost, at, finding, to, other)
 }
 
 // Whether the route through the finding's bridge, if it has one, can be spelled out and is its
@@ -148,14 +148,14 @@ proof fn detour_is_real(detours: Detours, route: [Int], at: Int, finding: Findin
   route_through_is_real(detours, route, passage)
   effort_counts_new_links(links, is_on_route, route, detour)
   prove detours.homeward.adds_up(links, is_on_route, to, to)
-  prove every rival: List<Int> {
-    if is_route(links, from, to, rival) and not rival.has(finding.link) {
-      cost_of(links, rival) > cost_of(links, detour)
-        or count_new_links(route, rival) >= count_new_links(route, detour)
+  prove every other: List<Int> {
+    if is_route(links, from, to, other) and not other.has(finding.link) {
+      cost_of(links, other) > cost_of(links, detour)
+        or count_new_links(route, other) >= count_new_links(route, detour)
     }
   } by {
-    gap_is_crossed(detours, route, cost, at, finding, to, rival)
-    effort_counts_new_links(links, is_on_route, route, rival)
+    gap_is_crossed(detours, route, cost, at, finding, to, other)
+    effort_counts_new_links(links, is_on_route, route, other)
   }
 }
 

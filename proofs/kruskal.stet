@@ -2,7 +2,7 @@
 //
 // A piece is named by its root, which is its lowest node. When two pieces merge, the higher root
 // hangs from the lower, so the merges form a rooted tree whose cuts are the pieces as they were. No
-// link leaves such a piece for less than its merge cost, so those costs are floors for any rival.
+// link leaves such a piece for less than its merge cost, so those costs are floors for any tree.
 part of detour
 
 // The cost of merging node n's piece into its parent's is floors[n - 1]. It's 0 while n is a root.
@@ -139,10 +139,10 @@ proof fn merging_ends(graph: Graph, merges: Merges, tree: [Int], done: [Int]) {
   require merges.are_sound(graph, tree, done)
   require every number in 0..graph.links.size { done.has(number) }
   claim if tree.size >= graph.node_count - 1 { graph.is_spanning_tree(tree) }
-  claim every rival: List<Int> {
-    if graph.is_spanning_tree(rival) {
+  claim every other: List<Int> {
+    if graph.is_spanning_tree(other) {
       tree.size >= graph.node_count - 1
-        and cost_of(graph.links, rival) >= cost_of(graph.links, tree)
+        and cost_of(graph.links, other) >= cost_of(graph.links, tree)
     }
   }
 
@@ -159,11 +159,11 @@ proof fn merging_ends(graph: Graph, merges: Merges, tree: [Int], done: [Int]) {
     prove tree.size < graph.node_count - 1
     prove merges.roots[top] == top and merges.roots[0] == 0
     prove every number in 0..graph.links.size {
-      not joins_leaf(graph.links, merges.roots, number, top)
+      not leads_to_leaf(graph.links, merges.roots, number, top)
     }
 
-    prove every rival: List<Int> { not graph.is_spanning_tree(rival) } by {
-      if graph.is_spanning_tree(rival) { leaf_is_reached(graph, rival, merges.roots, top) }
+    prove every other: List<Int> { not graph.is_spanning_tree(other) } by {
+      if graph.is_spanning_tree(other) { leaf_is_reached(graph, other, merges.roots, top) }
     }
   } else {
     prove tree.size == graph.node_count - 1
@@ -176,11 +176,11 @@ proof fn merging_ends(graph: Graph, merges: Merges, tree: [Int], done: [Int]) {
     }
 
     prove graph.is_spanning_tree(tree)
-    prove every rival: List<Int> {
-      if graph.is_spanning_tree(rival) { cost_of(graph.links, rival) >= merges.floors.sum() }
+    prove every other: List<Int> {
+      if graph.is_spanning_tree(other) { cost_of(graph.links, other) >= merges.floors.sum() }
     } by {
       prove every node in 0..graph.node_count { nodes[node] == node and nodes.has(node) }
-      floors_add_up(graph, graph.links, rival, nodes, merges.parents, merges.floors, rival)
+      floors_add_up(graph, graph.links, other, nodes, merges.parents, merges.floors, other)
     }
   }
 }

@@ -9,26 +9,26 @@ proof fn repricing(links: [Link], plan: [Int], link: Int, price: Int) {
   if plan.size > 0 { repricing(links, plan[..plan.size - 1], link, price) }
 }
 
-// A rival that has the link gains as much from a new price as the plan does, and one without it
-// is behind by the extra cost. One that repeats the link can gain no more than the repeats cost it.
-proof fn range_is_safe(links: [Link], plan: [Int], rival: [Int], finding: Finding, lowest: Int?) {
+// Another plan that has the link gains as much from a new price as this one, and one without it is
+// behind by the extra cost. One that repeats the link can gain no more than the repeats cost it.
+proof fn range_is_safe(links: [Link], plan: [Int], other: [Int], finding: Finding, lowest: Int?) {
   spec link = finding.link
-  spec repeats = rival.count_of(link) - 1
+  spec repeats = other.count_of(link) - 1
 
-  require plan.count_of(link) == 1, cost_of(links, rival) >= cost_of(links, plan)
+  require plan.count_of(link) == 1, cost_of(links, other) >= cost_of(links, plan)
   require repeats <= 0
     or (lowest == 0
-      and cost_of(links, rival) >= cost_of(links, plan) + repeats * price_of(links, link))
-  require finding.bounds(links, plan, rival), finding.has_full_range(links, lowest)
+      and cost_of(links, other) >= cost_of(links, plan) + repeats * price_of(links, link))
+  require finding.bounds_cost_of(links, plan, other), finding.has_full_range(links, lowest)
 
-  claim finding.withstands(links, plan, rival)
+  claim finding.holds_against(links, plan, other)
 
   prove every price: Int {
     if finding.prices.has(price) {
-      cost_at(links, rival, link, price) >= cost_at(links, plan, link, price)
+      cost_at(links, other, link, price) >= cost_at(links, plan, link, price)
     }
   } by {
-    repricing(links, rival, link, price)
+    repricing(links, other, link, price)
   }
 }
 

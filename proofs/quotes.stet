@@ -43,7 +43,7 @@ proof fn best_at_used_price(problem: Problem, report: Report, finding: Finding, 
       cost_at(links, other, link, price) >= report.plan.cost + found.extra_cost
     }
   } by {
-    prove report.withstands(links, other) and finding.withstands(links, plan, other)
+    prove report.holds_against(links, other) and finding.holds_against(links, plan, other)
     prove cost_at(links, other, link, highest) >= cost_at(links, plan, link, highest)
     prove cost_at(links, other, link, price) >= cost_at(links, other, link, highest)
   }

@@ -191,7 +191,7 @@ proof fn searches_follow_route(detours: Detours, route: [Int]) {
   }
 }
 
-// A rival that gets past the gap without the failed link has crossed it by some bridge. It paid at
+// A route that gets past the gap without the failed link has crossed it by some bridge. It paid at
 // least the best way to that bridge, and no step since has brought it closer to the end than it
 // cost.
 proof fn gap_is_crossed(
@@ -201,26 +201,26 @@ proof fn gap_is_crossed(
   at: Int,
   finding: Finding,
   node: Int,
-  rival: [Int],
+  other: [Int],
 ) {
   spec links = detours.links
 
   require detours.have_accepted(route), 0 <= at < route.size, detours.is_finding(cost, at, finding)
-  require is_route(links, detours.from, node, rival), not rival.has(route[at])
+  require is_route(links, detours.from, node, other), not other.has(route[at])
   require detours.place(node) > at, detours.homeward.reach(node)
 
   spec rest = detours.homeward.length(node)
   claim finding.fallback is :replaced(found)
     and detours.cost_through(detours.in_route_order(found.bridge))
-      <= cost_of(links, rival) + rest.cost
+      <= cost_of(links, other) + rest.cost
     and detours.effort_through(detours.in_route_order(found.bridge))
-      <= effort_of(links, detours.is_on_route, rival) + rest.effort()
+      <= effort_of(links, detours.is_on_route, other) + rest.effort()
 
-  decreases rival.size
+  decreases other.size
 
-  last = rival.last() else return
+  last = other.last() else return
   before = across(links, last, node)
-  so_far = rival[..rival.size - 1]
+  so_far = other[..other.size - 1]
   way_is_cheapest(detours.outward, links, detours.is_on_route, detours.from, before, so_far)
   prove detours.homeward.is_link_relaxed(links, detours.is_on_route, node, last)
   if detours.place(before) > at {
@@ -244,9 +244,9 @@ proof fn route_report_is_right(
   require report.plan.links == route, report.plan.cost == cost_of(detours.links, route)
   require is_permutation(report.ranked, findings)
   claim every finding in report.ranked { finding.has_full_range(detours.links, 0) }
-  claim every rival: List<Int> {
-    if is_route(detours.links, detours.from, detours.to, rival) {
-      report.withstands(detours.links, rival)
+  claim every other: List<Int> {
+    if is_route(detours.links, detours.from, detours.to, other) {
+      report.holds_against(detours.links, other)
     }
   }
 
@@ -255,21 +255,21 @@ proof fn route_report_is_right(
     every earlier in 0..later { route[earlier] != route[later] }
   }
 
-  prove every rival: List<Int> {
-    if is_route(links, detours.from, detours.to, rival) { report.withstands(links, rival) }
+  prove every other: List<Int> {
+    if is_route(links, detours.from, detours.to, other) { report.holds_against(links, other) }
   } by {
-    way_is_cheapest(detours.outward, links, detours.is_on_route, detours.from, detours.to, rival)
-    prove every at, finding in findings { finding.withstands(links, route, rival) } by {
-      if not rival.has(finding.link) {
-        gap_is_crossed(detours, route, report.plan.cost, at, finding, detours.to, rival)
+    way_is_cheapest(detours.outward, links, detours.is_on_route, detours.from, detours.to, other)
+    prove every at, finding in findings { finding.holds_against(links, route, other) } by {
+      if not other.has(finding.link) {
+        gap_is_crossed(detours, route, report.plan.cost, at, finding, detours.to, other)
       } else {
         repeats_are_wasted(
-          detours.outward, links, detours.is_on_route, detours.from, detours.to, rival,
+          detours.outward, links, detours.is_on_route, detours.from, detours.to, other,
           finding.link,
         )
       }
 
-      range_is_safe(links, route, rival, finding, 0)
+      range_is_safe(links, route, other, finding, 0)
     }
   }
 }

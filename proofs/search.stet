@@ -207,16 +207,16 @@ proof fn way_is_cheapest(
   is_on_route: [Bool],
   start: Int,
   node: Int,
-  rival: [Int],
+  other: [Int],
 ) {
-  require ways.are_best(links, is_on_route, start), is_route(links, start, node, rival)
-  claim ways.reach(node) and ways.length(node).cost <= cost_of(links, rival)
-  claim ways.length(node).effort() <= effort_of(links, is_on_route, rival)
-  decreases rival.size
+  require ways.are_best(links, is_on_route, start), is_route(links, start, node, other)
+  claim ways.reach(node) and ways.length(node).cost <= cost_of(links, other)
+  claim ways.length(node).effort() <= effort_of(links, is_on_route, other)
+  decreases other.size
 
-  if rival.last() is some(last) {
+  if other.last() is some(last) {
     before = across(links, last, node)
-    way_is_cheapest(ways, links, is_on_route, start, before, rival[..rival.size - 1])
+    way_is_cheapest(ways, links, is_on_route, start, before, other[..other.size - 1])
   }
 }
 
@@ -236,10 +236,10 @@ proof fn way_there_is_shortest(
 
   way_is_cheapest(ways, links, is_on_route, from, to, route)
   way_is_route(ways, links, is_on_route, from, to)
-  prove every rival: List<Int> {
-    if is_route(links, from, to, rival) { ways.length(to).cost <= cost_of(links, rival) }
+  prove every other: List<Int> {
+    if is_route(links, from, to, other) { ways.length(to).cost <= cost_of(links, other) }
   } by {
-    way_is_cheapest(ways, links, is_on_route, from, to, rival)
+    way_is_cheapest(ways, links, is_on_route, from, to, other)
   }
 }
 
@@ -253,9 +253,9 @@ proof fn way_back_is_shortest(ways: Ways, links: [Link], is_on_route: [Bool], fr
     is_simple_route(links, from, to, way) and cost_of(links, way) == ways.length(from).cost
   }
 
-  claim every rival: List<Int> {
-    if is_route(links, from, to, rival) {
-      ways.reach(from) and ways.length(from).cost <= cost_of(links, rival)
+  claim every other: List<Int> {
+    if is_route(links, from, to, other) {
+      ways.reach(from) and ways.length(from).cost <= cost_of(links, other)
     }
   }
 
@@ -264,44 +264,44 @@ proof fn way_back_is_shortest(ways: Ways, links: [Link], is_on_route: [Bool], fr
     route_reverses(links, to, from, ways.links_to(links, from))
   }
 
-  prove every rival: List<Int> {
-    if is_route(links, from, to, rival) {
-      ways.reach(from) and ways.length(from).cost <= cost_of(links, rival)
+  prove every other: List<Int> {
+    if is_route(links, from, to, other) {
+      ways.reach(from) and ways.length(from).cost <= cost_of(links, other)
     }
   } by {
-    route_reverses(links, from, to, rival)
-    way_is_cheapest(ways, links, is_on_route, to, from, rival.reversed())
+    route_reverses(links, from, to, other)
+    way_is_cheapest(ways, links, is_on_route, to, from, other.reversed())
   }
 }
 
-// A rival that takes a link again could have kept to either end of it for less.
+// A route that takes a link again could have kept to either end of it for less.
 proof fn repeats_are_wasted(
   ways: Ways,
   links: [Link],
   is_on_route: [Bool],
   start: Int,
   node: Int,
-  rival: [Int],
+  other: [Int],
   link: Int,
 ) {
   require ways.are_best(links, is_on_route, start),
-    is_route(links, start, node, rival),
-    rival.has(link)
+    is_route(links, start, node, other),
+    other.has(link)
 
-  spec needed = cost_of(links, rival) - (rival.count_of(link) - 1) * price_of(links, link)
+  spec needed = cost_of(links, other) - (other.count_of(link) - 1) * price_of(links, link)
   claim ways.length(node).cost <= needed
   claim links.get(link) is some(ends)
     and ways.length(ends.a).cost <= needed
     and ways.length(ends.b).cost <= needed
 
-  decreases rival.size
+  decreases other.size
 
-  last = rival.last() else return
+  last = other.last() else return
   before = across(links, last, node)
-  so_far = rival[..rival.size - 1]
+  so_far = other[..other.size - 1]
   way_is_cheapest(ways, links, is_on_route, start, before, so_far)
   prove ways.is_link_relaxed(links, is_on_route, before, last)
-  prove rival.count_of(link) == so_far.count_of(link) + Int(last == link)
+  prove other.count_of(link) == so_far.count_of(link) + Int(last == link)
   if so_far.has(link) {
     repeats_are_wasted(ways, links, is_on_route, start, before, so_far, link)
   }

@@ -90,20 +90,20 @@ proof fn tree_report_is_right(
   require is_permutation(report.ranked, findings)
   require report.plan.links == tree, report.plan.cost == cost_of(graph.links, tree)
   claim every finding in report.ranked { finding.has_full_range(graph.links, none) }
-  claim every rival: List<Int> {
-    if graph.is_spanning_tree(rival) { report.withstands(graph.links, rival) }
+  claim every other: List<Int> {
+    if graph.is_spanning_tree(other) { report.holds_against(graph.links, other) }
   }
 
   links = graph.links
   distinct_subset_is_permutation(rooted.links, tree)
-  prove every rival: List<Int> {
-    if graph.is_spanning_tree(rival) { report.withstands(links, rival) }
+  prove every other: List<Int> {
+    if graph.is_spanning_tree(other) { report.holds_against(links, other) }
   } by {
-    no_tree_is_missed(graph, rooted, is_in_tree, findings, rival)
-    prove every at, finding in findings { finding.withstands(links, tree, rival) } by {
+    no_tree_is_missed(graph, rooted, is_in_tree, findings, other)
+    prove every at, finding in findings { finding.holds_against(links, tree, other) } by {
       distinct_count(rooted.links, at)
-      tree_has_no_repeat(graph, rival, finding.link)
-      range_is_safe(links, tree, rival, finding, none)
+      tree_has_no_repeat(graph, other, finding.link)
+      range_is_safe(links, tree, other, finding, none)
     }
   }
 }
@@ -128,30 +128,30 @@ proof fn crossing_is_no_cheaper(
   }
 }
 
-// A cut's floor can be the price of its link. For a rival without that link, it can be the price of
+// A cut's floor can be the price of its link. For a tree without that link, it can be the price of
 // the replacement, or anything at all if there's none.
-proof fn rival_pays_floors(
+proof fn other_tree_pays_floors(
   graph: Graph,
   rooted: RootedTree,
   is_in_tree: [Bool],
   findings: [Finding],
-  rival: [Int],
+  other: [Int],
   floors: [Int],
 ) {
-  require is_assessed(graph, rooted, is_in_tree, findings), graph.is_spanning_tree(rival)
+  require is_assessed(graph, rooted, is_in_tree, findings), graph.is_spanning_tree(other)
   require floors.size == findings.size
   require every at, link in rooted.links {
     floors[at] == price_of(graph.links, link)
-      or (not rival.has(link) and match findings[at].fallback {
+      or (not other.has(link) and match findings[at].fallback {
         :indispensable => true
         :replaced(found) => floors[at] == price_of(graph.links, link) + found.extra_cost
       })
   }
 
-  claim cost_of(graph.links, rival) >= floors.sum()
+  claim cost_of(graph.links, other) >= floors.sum()
 
   links = graph.links
-  prove every number in rival {
+  prove every number in other {
     every cut in 1..=floors.size {
       not link_crosses(links, rooted.places, rooted.parents, number, cut)
         or price_of(links, number) >= floors[cut - 1]
@@ -160,7 +160,7 @@ proof fn rival_pays_floors(
     crossing_is_no_cheaper(graph, rooted, is_in_tree, findings, number, cut - 1)
   }
 
-  floors_add_up(graph, links, rival, rooted.places, rooted.parents, floors, rival)
+  floors_add_up(graph, links, other, rooted.places, rooted.parents, floors, other)
 }
 
 proof fn no_tree_is_missed(
@@ -168,26 +168,26 @@ proof fn no_tree_is_missed(
   rooted: RootedTree,
   is_in_tree: [Bool],
   findings: [Finding],
-  rival: [Int],
+  other: [Int],
 ) {
-  require is_assessed(graph, rooted, is_in_tree, findings), graph.is_spanning_tree(rival)
-  claim cost_of(graph.links, rival) >= cost_of(graph.links, rooted.links)
-  claim every finding in findings { finding.bounds(graph.links, rooted.links, rival) }
+  require is_assessed(graph, rooted, is_in_tree, findings), graph.is_spanning_tree(other)
+  claim cost_of(graph.links, other) >= cost_of(graph.links, rooted.links)
+  claim every finding in findings { finding.bounds_cost_of(graph.links, rooted.links, other) }
 
   links = graph.links
   prices = rooted.links.map(number => price_of(links, number))
-  rival_pays_floors(graph, rooted, is_in_tree, findings, rival, prices)
+  other_tree_pays_floors(graph, rooted, is_in_tree, findings, other, prices)
   prove every at, finding in findings {
-    if not rival.has(finding.link) { finding.bounds(links, rooted.links, rival) }
+    if not other.has(finding.link) { finding.bounds_cost_of(links, rooted.links, other) }
   } by {
-    // With no replacement, a floor above the rival's whole cost shows that there's no such rival.
+    // With no replacement, a floor above that tree's whole cost shows that there's no such tree.
     rise = match finding.fallback {
-      :indispensable => cost_of(links, rival) - prices.sum() + 1
+      :indispensable => cost_of(links, other) - prices.sum() + 1
       :replaced(found) => found.extra_cost
     }
 
     floors = prices.with_item_at(at, prices[at] + rise)
-    rival_pays_floors(graph, rooted, is_in_tree, findings, rival, floors)
+    other_tree_pays_floors(graph, rooted, is_in_tree, findings, other, floors)
   }
 }
 
@@ -256,14 +256,14 @@ proof fn floors_add_up(
   floors_add_up(graph, links, tree, merged, parents, floors[..leaf - 1], rest)
 }
 
-spec fn joins_leaf(links: [Link], places: [Int], number: Int, leaf: Int) -> Bool {
+spec fn leads_to_leaf(links: [Link], places: [Int], number: Int, leaf: Int) -> Bool {
   (place_a(links, places, number) == leaf) != (place_b(links, places, number) == leaf)
 }
 
 proof fn leaf_is_reached(graph: Graph, tree: [Int], places: [Int], leaf: Int) {
   require graph.is_spanning_tree(tree), places.size == graph.node_count
   require leaf != 0, places.has(leaf), places.has(0)
-  claim any number in tree { joins_leaf(graph.links, places, number, leaf) }
+  claim any number in tree { leads_to_leaf(graph.links, places, number, leaf) }
 
   sides = places.map(place => place == leaf)
   if places.find(leaf) is some(inside) and places.find(0) is some(outside) {
@@ -276,9 +276,9 @@ proof fn leaf_is_reached(graph: Graph, tree: [Int], places: [Int], leaf: Int) {
 // The index of a plan's cheapest link to the leaf, or -1 if it has none.
 spec fn cheapest_to_leaf(links: [Link], places: [Int], plan: [Int], leaf: Int) -> Int {
   claim -1 <= result < plan.size
-  claim result == -1 or joins_leaf(links, places, plan[result], leaf)
+  claim result == -1 or leads_to_leaf(links, places, plan[result], leaf)
   claim every number in plan {
-    if joins_leaf(links, places, number, leaf) {
+    if leads_to_leaf(links, places, number, leaf) {
       result >= 0 and price_of(links, plan[result]) <= price_of(links, number)
     }
   }
@@ -286,7 +286,7 @@ spec fn cheapest_to_leaf(links: [Link], places: [Int], plan: [Int], leaf: Int) -
   last = plan.last() else return -1
   best = cheapest_to_leaf(links, places, plan[..plan.size - 1], leaf)
   is_better = best == -1 or price_of(links, last) < price_of(links, plan[best])
-  if joins_leaf(links, places, last, leaf) and is_better { plan.size - 1 } else { best }
+  if leads_to_leaf(links, places, last, leaf) and is_better { plan.size - 1 } else { best }
 }
 
 // It takes a link to join each place after the first. As in floors_add_up, one that reaches the

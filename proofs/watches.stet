@@ -11,7 +11,7 @@ spec fn Problem.is_reported(self, report: Report) -> Bool {
     and report.describes(links, report.plan.links)
     and (every finding in report.ranked { @is_finding(report, finding) })
     and every other: List<Int> {
-      if @is_plan(other) { report.withstands(links, other) }
+      if @is_plan(other) { report.holds_against(links, other) }
     }
 }
 

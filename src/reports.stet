@@ -73,7 +73,7 @@ fn Report.new(take plan: Plan, take findings: List<Finding>, take kind: PlanKind
   proved require findings.all_distinct(finding => finding.link)
   proved require is_permutation(findings.map(finding => finding.link), plan.links)
   proved require every finding in findings { kind.can_replace(plan.cost, finding) }
-  claim result.plan == old plan and result.kind == old kind and is_ranked(result.ranked)
+  claim result.plan == old plan and result.kind == old kind and are_findings_ranked(result.ranked)
   claim is_permutation(result.ranked, old findings)
 
   findings.sort_by(finding => finding.rank_key())

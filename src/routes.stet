@@ -28,7 +28,7 @@ pub fn Graph.shortest_route(self, from: Int, to: Int) -> Plan? fails RouteError 
   claim succeeds == @allows_trip(from, to)
   claim if succeeds and result is some(best) { is_shortest_route(@links, from, to, best) }
   claim if succeeds and result is none {
-    every rival: List<Int> { not is_route(@links, from, to, rival) }
+    every other: List<Int> { not is_route(@links, from, to, other) }
   }
 
   @check_trip(from, to)
@@ -77,8 +77,8 @@ pub fn Graph.assess_route(self, from: Int, to: Int, route: [Int]) -> Report
   }
 
   claim if succeeds {
-    every rival: List<Int> {
-      if is_route(@links, from, to, rival) { result.withstands(@links, rival) }
+    every other: List<Int> {
+      if is_route(@links, from, to, other) { result.holds_against(@links, other) }
     }
   }
 

@@ -40,8 +40,8 @@ pub spec fn is_simple_route(links: [Link], from: Int, to: Int, plan: [Int]) -> B
 
 // Whether no route between the two nodes costs less than this.
 pub spec fn is_least_cost(links: [Link], from: Int, to: Int, cost: Int) -> Bool {
-  every rival: List<Int> {
-    if is_route(links, from, to, rival) { cost <= cost_of(links, rival) }
+  every other: List<Int> {
+    if is_route(links, from, to, other) { cost <= cost_of(links, other) }
   }
 }
 
@@ -66,8 +66,8 @@ pub spec fn Graph.is_spanning_tree(self, plan: [Int]) -> Bool {
 pub spec fn Graph.is_cheapest_tree(self, plan: Plan) -> Bool {
   @is_spanning_tree(plan.links)
     and plan.cost == cost_of(@links, plan.links)
-    and every rival: List<Int> {
-      if @is_spanning_tree(rival) { cost_of(@links, rival) >= plan.cost }
+    and every other: List<Int> {
+      if @is_spanning_tree(other) { cost_of(@links, other) >= plan.cost }
     }
 }
 
@@ -82,21 +82,21 @@ pub spec fn PriceRange.includes(self, price: Int) -> Bool {
   (@lowest else price) <= price <= (@highest else price)
 }
 
-// Whether a rival plan fails to show that a finding is too gloomy or its range too wide.
-pub spec fn Finding.withstands(self, links: [Link], plan: [Int], rival: [Int]) -> Bool {
-  @bounds(links, plan, rival) and every price: Int {
+// Whether another plan fails to show that a finding is too gloomy or its range too wide.
+pub spec fn Finding.holds_against(self, links: [Link], plan: [Int], other: [Int]) -> Bool {
+  @bounds_cost_of(links, plan, other) and every price: Int {
     if @prices.includes(price) {
-      cost_at(links, rival, @link, price) >= cost_at(links, plan, @link, price)
+      cost_at(links, other, @link, price) >= cost_at(links, plan, @link, price)
     }
   }
 }
 
-// If the rival does without the link, then the link isn't marked indispensable, and the rival costs
-// at least what its replacement does.
-pub spec fn Finding.bounds(self, links: [Link], plan: [Int], rival: [Int]) -> Bool {
-  rival.has(@link)
+// If another plan does without the link, then the link isn't marked indispensable, and that plan
+// costs at least what the replacement does.
+pub spec fn Finding.bounds_cost_of(self, links: [Link], plan: [Int], other: [Int]) -> Bool {
+  other.has(@link)
     or (@fallback is :replaced(found)
-      and cost_of(links, rival) >= cost_of(links, plan) + found.extra_cost)
+      and cost_of(links, other) >= cost_of(links, plan) + found.extra_cost)
 }
 
 // Whether the range starts at `lowest`, and ends where the replacement would cost as much as the
@@ -135,19 +135,19 @@ pub spec fn Report.describes(self, links: [Link], plan: [Int]) -> Bool {
   @plan.links == plan
     and @plan.cost == cost_of(links, plan)
     and is_permutation(@ranked.map(finding => finding.link), plan)
-    and is_ranked(@ranked)
+    and are_findings_ranked(@ranked)
 }
 
-pub spec fn is_ranked(findings: [Finding]) -> Bool {
+pub spec fn are_findings_ranked(findings: [Finding]) -> Bool {
   every later in 0..findings.size {
     every earlier in 0..later { not findings[later].outranks(findings[earlier]) }
   }
 }
 
-// Whether a rival plan is no cheaper than the report's, and every finding withstands it.
-pub spec fn Report.withstands(self, links: [Link], rival: [Int]) -> Bool {
-  cost_of(links, rival) >= @plan.cost
-    and every finding in @ranked { finding.withstands(links, @plan.links, rival) }
+// Whether another plan is no cheaper than the report's, and every finding holds against it.
+pub spec fn Report.holds_against(self, links: [Link], other: [Int]) -> Bool {
+  cost_of(links, other) >= @plan.cost
+    and every finding in @ranked { finding.holds_against(links, @plan.links, other) }
 }
 
 // The links of the plan that a report offers in place of a finding's link.
@@ -179,10 +179,10 @@ pub spec fn Finding.has_detour(
     and detour.has(found.bridge)
     and not route.has(found.bridge)
     and cost_of(links, detour) == cost_of(links, route) + found.extra_cost
-    and every rival: List<Int> {
-      if is_route(links, from, to, rival) and not rival.has(@link) {
-        cost_of(links, rival) > cost_of(links, detour)
-          or count_new_links(route, rival) >= count_new_links(route, detour)
+    and every other: List<Int> {
+      if is_route(links, from, to, other) and not other.has(@link) {
+        cost_of(links, other) > cost_of(links, detour)
+          or count_new_links(route, other) >= count_new_links(route, detour)
       }
     }
 }

@@ -18,7 +18,7 @@ TreeError is Shown {
 pub fn Graph.cheapest_tree(self) -> Plan? {
   claim if result is some(best) { @is_cheapest_tree(best) }
   claim if result is none {
-    every rival: List<Int> { not @is_spanning_tree(rival) }
+    every other: List<Int> { not @is_spanning_tree(other) }
   }
 
   var by_price = List.filled_by(@links.size, number => number)
@@ -84,8 +84,8 @@ pub fn Graph.assess_tree(self, tree: [Int]) -> Report fails TreeError | NotOptim
   }
 
   claim if succeeds {
-    every rival: List<Int> {
-      if @is_spanning_tree(rival) { result.withstands(@links, rival) }
+    every other: List<Int> {
+      if @is_spanning_tree(other) { result.holds_against(@links, other) }
     }
   }
 
@@ -156,12 +156,12 @@ spec fn RootedTree.spans(self, graph: Graph) -> Bool {
       every b in 0..a { @places[a] != @places[b] }
     })
     and every at, number in @links {
-      joins(graph.links, @places, number, at + 1, @parents[at + 1])
+      has_ends_at(graph.links, @places, number, at + 1, @parents[at + 1])
     }
 }
 
 // Whether a link's ends are at these two places, either way round.
-spec fn joins(links: [Link], places: [Int], number: Int, first: Int, second: Int) -> Bool {
+spec fn has_ends_at(links: [Link], places: [Int], number: Int, first: Int, second: Int) -> Bool {
   link = links.get(number) else return false
   a = places.get(link.a) else return false
   b = places.get(link.b) else return false
@@ -209,7 +209,8 @@ fn Graph.root_tree(self, is_in_tree: [Bool]) -> RootedTree fails TreeError {
     invariant places.size == @node_count and are_inverse(places, nodes)
     invariant parents.size == nodes.size and links.size == nodes.size - 1 and is_rooted(parents)
     invariant every at, number in links {
-      is_in_tree.get(number) == true and joins(@links, places, number, at + 1, parents[at + 1])
+      is_in_tree.get(number) == true
+        and has_ends_at(@links, places, number, at + 1, parents[at + 1])
     }
 
     invariant every other, place in places {

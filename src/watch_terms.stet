@@ -59,7 +59,7 @@ pub spec fn Spare.outranks(self, other: Spare) -> Bool {
   }
 }
 
-pub spec fn are_ranked(spares: [Spare]) -> Bool {
+pub spec fn are_spares_ranked(spares: [Spare]) -> Bool {
   every later in 0..spares.size {
     every earlier in 0..later { not spares[later].outranks(spares[earlier]) }
   }

@@ -49,7 +49,8 @@ pub type Watch {
   total: Int,  // The sum of all the prices, without their signs.
   pub readonly problem: ProofOnly<Problem>,
 }
-  claim lists_spares(@problem.graph.links, @report.plan.links, @spares) and are_ranked(@spares)
+  claim lists_spares(@problem.graph.links, @report.plan.links, @spares)
+    and are_spares_ranked(@spares)
   claim every rank, spare in @spares { @ranks.get(spare.link) == rank }
   claim every link, rank in @ranks { @spares.get(rank)?.link == link }
   claim @node_count == @problem.graph.node_count
