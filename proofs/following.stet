@@ -1,11 +1,6 @@
 // Why a search follows a shortest route that it's been told of, however many others tie with it.
 part of detour
 
-spec fn marks_just(links: [Link], is_on_route: [Bool], route: [Int]) -> Bool {
-  is_on_route.size == links.size
-    and every number in 0..links.size { is_on_route[number] == route.has(number) }
-}
-
 // Whether the way to each stop is as long as the route up to there.
 spec fn Ways.follow(self, links: [Link], route: [Int], stops: [Int]) -> Bool {
   stops.size == route.size + 1

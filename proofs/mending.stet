@@ -8,8 +8,8 @@ proof fn bridges_mend(
   is_in_tree: [Bool],
   findings: [Finding],
 ) {
-  require rooted.spans(graph), is_in_tree.size == graph.links.size, tree.size == rooted.links.size
-  require every number in 0..is_in_tree.size { is_in_tree[number] == tree.has(number) }
+  require rooted.spans(graph), tree.size == rooted.links.size
+  require marks_just(graph.links, is_in_tree, tree)
   require every number in rooted.links { is_in_tree.get(number) == true }
   require are_tree_findings(graph.links, rooted, is_in_tree, findings)
   claim graph.is_spanning_tree(tree) and tree.all_distinct(number => number)

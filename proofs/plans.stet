@@ -1,6 +1,12 @@
 // Facts about any plan, whether it's a route or a tree.
 part of detour
 
+// Whether there's a flag for each link, and just the plan's are set.
+spec fn marks_just(links: [Link], is_marked: [Bool], plan: [Int]) -> Bool {
+  is_marked.size == links.size
+    and every number in 0..links.size { is_marked[number] == plan.has(number) }
+}
+
 proof fn repricing(links: [Link], plan: [Int], link: Int, price: Int) {
   claim cost_at(links, plan, link, price)
     == cost_of(links, plan) + plan.count_of(link) * (price - price_of(links, link))

@@ -44,9 +44,7 @@ spec fn is_cheapest_rooted(graph: Graph, tree: [Int], rooted: RootedTree) -> Boo
   rooted.spans(graph)
     and rooted.links.all_distinct(number => number)
     and is_permutation(rooted.links, tree)
-    and every other: List<Int> {
-      if graph.is_spanning_tree(other) { cost_of(graph.links, other) >= cost_of(graph.links, tree) }
-    }
+    and graph.is_least_tree_cost(cost_of(graph.links, tree))
 }
 
 // A link that crosses a cut can stand in for that cut's link, so it's no cheaper.

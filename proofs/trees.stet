@@ -68,8 +68,7 @@ spec fn is_assessed(
   findings: [Finding],
 ) -> Bool {
   rooted.spans(graph)
-    and is_in_tree.size == graph.links.size
-    and (every number in 0..is_in_tree.size { is_in_tree[number] == rooted.links.has(number) })
+    and marks_just(graph.links, is_in_tree, rooted.links)
     and are_tree_findings(graph.links, rooted, is_in_tree, findings)
     and every finding in findings { not finding.is_saving() }
 }
@@ -82,8 +81,8 @@ proof fn tree_report_is_right(
   findings: [Finding],
   report: Report,
 ) {
-  require rooted.spans(graph), is_in_tree.size == graph.links.size, tree.size == rooted.links.size
-  require every number in 0..is_in_tree.size { is_in_tree[number] == tree.has(number) }
+  require rooted.spans(graph), tree.size == rooted.links.size
+  require marks_just(graph.links, is_in_tree, tree)
   require every number in rooted.links { is_in_tree.get(number) == true }
   require are_tree_findings(graph.links, rooted, is_in_tree, findings)
   require every finding in findings { not finding.is_saving() }
@@ -223,11 +222,7 @@ proof fn floors_add_up(
   floors: [Int],
   left: [Int],
 ) {
-  require links.size == graph.links.size
-  require every number, link in graph.links {
-    links[number].a == link.a and links[number].b == link.b
-  }
-
+  require have_same_ends(graph.links, links)
   require graph.is_spanning_tree(tree), places.size == graph.node_count, left.size == floors.size
   require every place in places { 0 <= place <= floors.size }
   require every place in 1..=floors.size { places.has(place) and places.has(0) }

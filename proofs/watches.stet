@@ -32,14 +32,6 @@ spec fn Problem.is_finding(self, report: Report, finding: Finding) -> Bool {
     }
 }
 
-// The links of a rival's challenger.
-spec fn Report.links_with(self, link: Int, rival: Rival) -> [Int] {
-  match @kind {
-    :tree => mended(@plan.links, rival.displaces else link, link)
-    :route(detours) => detours.links_through(detours.in_cost_order(link))
-  }
-}
-
 // Whether there's all that `challenger` needs to spell out a rival's plan.
 spec fn PlanKind.can_challenge(self, link: Int) -> Bool {
   :route(detours) = self else return true

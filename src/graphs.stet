@@ -90,8 +90,7 @@ fn Graph.has_link(self, number: Int) -> Bool { 0 <= number < @links.size }
 // Returns a flag for each link of the graph, which is set if the plan has it.
 fn Graph.mark_links(self, plan: [Int]) -> List<Bool> {
   proved require every number in plan { 0 <= number < @links.size }
-  claim result.size == @links.size
-  claim every number in 0..@links.size { result[number] == plan.has(number) }
+  claim marks_just(@links, result, plan)
 
   var is_marked = List.filled(@links.size, false)
   for number in plan { is_marked[number] = true }

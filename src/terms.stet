@@ -10,6 +10,12 @@ pub spec fn cost_of(links: [Link], plan: [Int]) -> Int {
   plan.sum(number => price_of(links, number))
 }
 
+// Whether two lists of links differ in nothing but their prices.
+pub spec fn have_same_ends(links: [Link], others: [Link]) -> Bool {
+  links.size == others.size
+    and every number, link in links { link.a == others[number].a and link.b == others[number].b }
+}
+
 // Whether these links lead from one node to the other, in order. They may pass a node twice.
 pub spec fn is_route(links: [Link], from: Int, to: Int, plan: [Int]) -> Bool {
   last = plan.last() else return from == to
@@ -63,12 +69,17 @@ pub spec fn Graph.is_spanning_tree(self, plan: [Int]) -> Bool {
     }
 }
 
+// Whether no spanning tree costs less than this.
+pub spec fn Graph.is_least_tree_cost(self, cost: Int) -> Bool {
+  every other: List<Int> {
+    if @is_spanning_tree(other) { cost <= cost_of(@links, other) }
+  }
+}
+
 pub spec fn Graph.is_cheapest_tree(self, plan: Plan) -> Bool {
   @is_spanning_tree(plan.links)
     and plan.cost == cost_of(@links, plan.links)
-    and every other: List<Int> {
-      if @is_spanning_tree(other) { cost_of(@links, other) >= plan.cost }
-    }
+    and @is_least_tree_cost(plan.cost)
 }
 
 // What a plan would cost if one link had another price.

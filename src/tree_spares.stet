@@ -5,11 +5,7 @@ part of detour
 pub fn Graph.watch_tree(self, tree: [Int]) -> Watch fails TreeError | NotOptimal {
   spec problem = Problem { graph: self, trip: none }
 
-  claim succeeds
-    == (@is_spanning_tree(tree) and every other: List<Int> {
-      if @is_spanning_tree(other) { cost_of(@links, other) >= cost_of(@links, tree) }
-    })
-
+  claim succeeds == (@is_spanning_tree(tree) and @is_least_tree_cost(cost_of(@links, tree)))
   claim if succeeds {
     result.problem == problem and result.report.plan.links == tree
   }

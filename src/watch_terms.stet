@@ -74,6 +74,14 @@ pub spec fn lists_spares(links: [Link], plan: [Int], spares: [Spare]) -> Bool {
     }
 }
 
+// The links of a rival's challenger.
+pub spec fn Report.links_with(self, link: Int, rival: Rival) -> [Int] {
+  match @kind {
+    :tree => mended(@plan.links, rival.displaces else link, link)
+    :route(detours) => detours.links_through(detours.in_cost_order(link))
+  }
+}
+
 // Whether a plan uses the link, and costs the margin more than the best.
 pub spec fn Problem.is_challenger(self, best: Plan, link: Int, margin: Int, plan: [Int]) -> Bool {
   @is_simple_plan(plan) and plan.has(link) and cost_of(@graph.links, plan) == best.cost + margin
@@ -128,11 +136,6 @@ pub spec fn repriced(links: [Link], prices: [NewPrice]) -> [Link] {
   before = repriced(links, prices[..prices.size - 1])
   link = before.get(last.link) else return before
   before.with_item_at(last.link, Link { ..link, price: last.price })
-}
-
-pub spec fn have_same_ends(links: [Link], others: [Link]) -> Bool {
-  links.size == others.size
-    and every number, link in links { link.a == others[number].a and link.b == others[number].b }
 }
 
 pub spec fn times_named(prices: [NewPrice], link: Int) -> Int {
