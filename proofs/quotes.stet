@@ -122,7 +122,7 @@ pub proof fn order_makes_no_difference(
   claim if watch.quote_several(prices) returns answer { watch.quote_several(shuffled) == answer }
   claim if watch.quote_several(prices) fails refusal { watch.quote_several(shuffled) fails refusal }
 
-  repricing_ignores_order(watch.links, prices, shuffled)
+  repricing_ignores_order(watch.graph.links, prices, shuffled)
   refusals_ignore_order(watch.problem, prices, shuffled)
 }
 

@@ -41,9 +41,9 @@ pub fn Watch.quote(self, link: Int, price: Int) -> Plan fails QuoteError {
 
   claim if succeeds { @answers_with(link, price, result.links) }
 
-  today = @links.get(link)?.price else fail :no_such_link(link)
-  if @report.kind is :route(_) and price < 0 { fail :negative_price }
-  if i128(price).abs() > max_total_price - (@total - today.abs()) { fail :prices_too_large }
+  today = @graph.links.get(link)?.price else fail :no_such_link(link)
+  if not @report.kind.allows(price) { fail :negative_price }
+  if i128(price).abs() > max_total_price - (@graph.total - today.abs()) { fail :prices_too_large }
 
   var best = @best_at(link, price)
   proof quoted_cost_fits(@problem, best.links, link, price)
@@ -53,8 +53,8 @@ pub fn Watch.quote(self, link: Int, price: Int) -> Plan fails QuoteError {
 
 // The plan that's best at a link's new price, with the cost that it has today.
 fn Watch.best_at(self, link: Int, price: Int) -> Plan {
-  proved require 0 <= link < @links.size and @problem.allows(price)
-  claim @problem.is_simple_plan(result.links) and result.cost == cost_of(@links, result.links)
+  proved require 0 <= link < @graph.links.size and @problem.allows(price)
+  claim @problem.is_simple_plan(result.links) and result.cost == cost_of(@graph.links, result.links)
   claim @problem.is_best_at(result.links, link, price) and @answers_with(link, price, result.links)
 
   proof if @report.finding(link) is some(finding) {
@@ -100,9 +100,9 @@ pub fn Watch.quote_several(self, prices: [NewPrice]) -> Plan fails QuoteError {
     return @quote(only.link, only.price)
   }
 
-  check_named_links(prices, @links.size)
-  if @report.kind is :route(_) and prices.any(new => new.price < 0) { fail :negative_price }
-  @solve_again(with_new_prices(@links, prices))
+  check_named_links(prices, @graph.links.size)
+  if prices.any(new => not @report.kind.allows(new.price)) { fail :negative_price }
+  @solve_again(with_new_prices(@graph.links, prices))
 }
 
 fn with_new_prices(links: [Link], prices: [NewPrice]) -> List<Link> {
@@ -148,14 +148,14 @@ fn check_named_links(prices: [NewPrice], link_count: Size) fails QuoteError {
 
 // The best plan for links that differ from the watched ones only in their prices.
 fn Watch.solve_again(self, take links: List<Link>) -> Plan fails QuoteError {
-  proved require have_same_ends(@links, links)
+  proved require have_same_ends(@graph.links, links)
   proved require every link in links { @problem.allows(link.price) }
   claim succeeds == (total_price(old links) <= max_total_price)
   claim if fails { fails :prices_too_large }
   claim if succeeds { @is_best_answer(old links, result) }
 
   // Nothing but its prices can be wrong with the graph.
-  quoted = Graph(@node_count, links) catch _ { fail :prices_too_large }
+  quoted = Graph(@graph.node_count, links) catch _ { fail :prices_too_large }
   proof plans_ignore_prices(@problem, quoted)
   solved = match @report.kind {
     :tree => quoted.cheapest_tree()

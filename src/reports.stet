@@ -59,6 +59,9 @@ pub type Report {
 
 type PlanKind = tree | route(Detours)
 
+// A route allows no negative price, for the reason that `check_trip` gives.
+fn PlanKind.allows(self, price: Int) -> Bool { self is :tree or price >= 0 }
+
 // Whether there's all that `without` needs to spell out the finding's replacement.
 spec fn PlanKind.can_replace(self, cost: Int, finding: Finding) -> Bool {
   :replaced(found) = finding.fallback else return true

@@ -24,7 +24,7 @@ pub fn Graph.watch_route(self, from: Int, to: Int, route: [Int]) -> Watch
     route_spare_is_right(self, detours, report, spare)
   }
 
-  Watch.new(@node_count, @links, report, spares, proof_only(problem))
+  Watch.new(self, report, spares)
 }
 
 // Returns an entry for each link that isn't the route's, in order of their numbers.

@@ -21,7 +21,7 @@ pub fn Graph.watch_tree(self, tree: [Int]) -> Watch fails TreeError | NotOptimal
     tree_spare_is_right(self, report, rooted, spare)
   }
 
-  Watch.new(@node_count, @links, report, spares, proof_only(problem))
+  Watch.new(self, report, spares)
 }
 
 // Returns an entry for each link that isn't the tree's, in order of their numbers.

@@ -35,39 +35,48 @@ fn Spare.rank_key(self) -> (i128, Int) {
   }
 }
 
+// What quotes need of a graph. A whole Graph also lists the links at each node, which would take
+// time and memory to copy, and which no quote reads.
+type BareGraph {
+  node_count: Size,
+  links: List<Link>,
+  total: Int,  // Lets a quote for one link check the limit without adding up every price.
+}
+  claim @total == total_price(@links)
+
+fn BareGraph.new(graph: Graph) -> BareGraph {
+  total = Int(graph.links.sum(link => i128(link.price).abs()))
+  BareGraph { node_count: graph.node_count, links: graph.links, total }
+}
+
 // A report, and the watch list that goes with it. `spares` has each link that the plan doesn't use:
 // the rivals by rising margin, and then the harmless links. Links that tie are in order of their
 // numbers.
 //
 // This is apart from Report so that a caller who only assesses a plan doesn't pay for it.
+//
+// `problem` has the whole graph, but only claims can read it, and a build leaves it out. So the
+// part that quotes need at run time is kept in `graph`.
 pub type Watch {
   pub readonly report: Report,
   pub readonly spares: List<Spare>,
   ranks: Map<Int, Int>,  // For each spare link, its index in `spares`.
-  node_count: Size,
-  links: List<Link>,
-  total: Int,  // The sum of all the prices, without their signs.
+  graph: BareGraph,
   pub readonly problem: ProofOnly<Problem>,
 }
   claim lists_spares(@problem.graph.links, @report.plan.links, @spares)
     and are_spares_ranked(@spares)
   claim every rank, spare in @spares { @ranks.get(spare.link) == rank }
   claim every link, rank in @ranks { @spares.get(rank)?.link == link }
-  claim @node_count == @problem.graph.node_count
-  claim @links == @problem.graph.links and @total == total_price(@links)
+  claim @graph.node_count == @problem.graph.node_count and @graph.links == @problem.graph.links
   claim @problem.is_reported(@report)
   claim every spare in @spares { @problem.is_spare(@report, spare) }
 
-fn Watch.new(
-  node_count: Size,
-  links: [Link],
-  take report: Report,
-  take spares: List<Spare>,
-  problem: ProofOnly<Problem>,
-) -> Watch {
-  proved require node_count == problem.graph.node_count
-  proved require links == problem.graph.links and problem.is_reported(report)
-  proved require lists_spares(links, report.plan.links, spares)
+fn Watch.new(graph: Graph, take report: Report, take spares: List<Spare>) -> Watch {
+  spec problem = Problem { graph, trip: (old report).kind.trip() }
+
+  proved require problem.is_reported(report)
+  proved require lists_spares(graph.links, report.plan.links, spares)
   proved require every spare in spares { problem.is_spare(report, spare) }
   claim result.problem == problem and identical(result.report, old report)
 
@@ -80,8 +89,7 @@ fn Watch.new(
     ranks[spare.link] = rank
   }
 
-  total = Int(links.sum(link => i128(link.price).abs()))
-  Watch { report, spares, ranks, node_count, links, total, problem }
+  Watch { report, spares, ranks, graph: BareGraph(graph), problem: proof_only(problem) }
 }
 
 // Returns none if the plan uses the link, or the graph doesn't have it.
