@@ -1,11 +1,15 @@
 # detour
 
-A Stet package that says how fragile a best plan is. Give it an undirected graph with prices, and a shortest route or a minimum spanning tree. For each link of that plan, it finds the link that bridges the gap if it fails, the extra cost, and the range of prices over which the plan stays best. The links come ranked by how much they'd be missed. It can also watch the spare links, those that the plan doesn't use, and give the best plan when one link or several are quoted new prices.
+This is a Stet package that says how fragile a best plan is. You give it an undirected graph whose links have prices, and a *plan*, which is a shortest route or a minimum spanning tree. For each link of the plan, it says what replaces that link if it fails, how much more that costs, and how far the link's price can move before another plan is cheaper.
 
-Add it to your project with `stet add PATH/TO/detour local/detour`, and then:
+It can also watch the links that the plan doesn't use, and give the best plan when prices change.
+
+## Getting started
+
+Add the package to your project with `stet add PATH/TO/detour local/detour`. If you have no project yet, `stet new . tool empty` makes one. Then put this in src/main.stet, and run it with `stet run`.
 
 ```stet
-import local/detour { Graph, Link, NewPrice }
+import local/detour { Graph, Link }
 
 fn main() {
   // Nodes are numbered from 0, and a link's number is its index in this list.
@@ -24,10 +28,42 @@ fn main() {
       :replaced(by) => Console.print("link {finding.link}: use {by.bridge}, for {by.extra_cost} more")
     }
   }
+}
+```
+It prints the route's links, beginning with the one that would be missed most.
+```text
+link 3 is indispensable
+link 0: use 2, for 4 more
+link 1: use 2, for 4 more
+```
 
-  if report.without(1) is some(plan) { Console.print("without link 1: {plan.links}") }
+For a longer example, run `stet run demo/main.stet` in the package's folder. It also shows a tree and a refusal.
 
-  // The same route's spare links, and a new price for one of them.
+## Assessing a plan
+
+A graph may have parallel links, loops and free links. Its prices are whole numbers, so that costs are exact: use cents or millimeters. They can be negative for a tree, but not for a route. Without their signs, they may add up to 2^62 - 1, which is *the limit on prices*.
+
+| Call | What it gives |
+|-|-|
+| `graph.shortest_route(from, to)`, `graph.cheapest_tree()` | A best `Plan { links, cost }`, or none if there's no plan. |
+| `graph.assess_route(from, to, links)` | The `Report` on a route, whose links are given in order. |
+| `graph.assess_tree(links)` | The `Report` on a spanning tree, whose links may be in any order. |
+| `report.plan` | The plan that was assessed. |
+| `report.ranked` | A `Finding { link, fallback, prices }` for each of the plan's links. |
+| `report.finding(link)` | One link's finding, or none for any other number. |
+| `report.without(link)` | The whole best plan without that link, or none if it's indispensable. |
+
+`without` gives the plan itself for a link that the plan doesn't use, and also for a number that's outside the graph. It doesn't refuse such a number.
+
+A finding's `fallback` is `:indispensable` if no plan can do without the link. Otherwise it's `:replaced(Replacement { bridge, extra_cost })`, where the bridge is the link that crosses the gap. The indispensable links are ranked first, and then the rest by falling extra cost.
+
+A finding's `prices` is the range over which the plan stays best, with all other prices as they are. It has a `lowest` and a `highest`. Both are included, and none means that there's no limit on that side.
+
+## Watching the spare links
+
+A link that the plan doesn't use is *spare*. It's a *rival* if some price for it would make another plan cheaper, and otherwise it's *harmless*. To list them, add these lines to the end of `main`.
+
+```stet
   watch = graph.watch_route(0, 3, [0, 1, 3])
   for spare in watch.spares {
     match spare.standing {
@@ -35,58 +71,74 @@ fn main() {
       :rival(rival) => Console.print("link {spare.link} wins if it falls by over {rival.margin}")
     }
   }
+```
+```text
+link 2 wins if it falls by over 4
+```
 
+| Call | What it gives |
+|-|-|
+| `graph.watch_route(from, to, links)`, `graph.watch_tree(links)` | A `Watch` on a plan. |
+| `watch.report` | The plan's `Report`, so there's no need to assess it as well. |
+| `watch.spares` | The watch list, with a `Spare { link, standing, prices }` for each spare link. |
+| `watch.spare(link)` | One spare link's entry, or none for any other number. |
+| `watch.challenger(link)` | The whole cheapest plan that uses a rival, or none for any other number. |
+
+A spare link's `standing` is `:harmless` or `:rival(Rival { margin, displaces })`. The rivals are listed first, by rising margin. The margin is the link's price less the lower end of its range, and at today's prices its challenger costs that much more than the plan. In a tree, `displaces` is the link whose place it would take. For a route, that's none.
+
+A spare link's range has no upper end. A harmless link's starts at 0 for a route, and has no lower end for a tree.
+
+## Quoting new prices
+
+A quote asks a watch for the best plan and its cost, if some links had new prices. It changes nothing. To try one, add `NewPrice` to the import, and these lines to the end of `main`.
+
+```stet
   best = watch.quote(2, 4)
   Console.print("with link 2 at 4: {best.links}, for {best.cost}")
 
-  // New prices for several links at once.
   both = watch.quote_several([NewPrice { link: 1, price: 6 }, NewPrice { link: 2, price: 7 }])
   Console.print("with link 1 at 6 and link 2 at 7: {both.links}, for {both.cost}")
-}
 ```
 ```text
-link 3 is indispensable
-link 0: use 2, for 4 more
-link 1: use 2, for 4 more
-without link 1: [2, 3]
-link 2 wins if it falls by over 4
 with link 2 at 4: [2, 3], for 5
 with link 1 at 6 and link 2 at 7: [2, 3], for 8
 ```
 
-demo/main.stet is a longer program, which also shows price ranges, a challenger, a tree and a refusal.
+`watch.quote(link, price)` is for any one link. Above a used link's range it gives the replacement, and below a rival's range it gives the challenger. Within the link's range it gives the plan itself, even if another ties. The limit on prices still applies, and a range takes no account of it. If two parallel links cost 1 and 2^61, the first one's range ends at 2^61, but a quote at that price is refused as over the limit.
 
-## Calls
+`watch.quote_several(prices)` takes new prices in any order. It gives the plan itself if that's still best, even if another ties, and otherwise a best plan at the new prices. A list of one link has the same answer as `quote`, and an empty list gives the plan at today's cost.
 
-| Call | What it gives |
-|-|-|
-| `Graph(node_count, links)` | A graph. Parallel links, loops and free links are fine. It fails with a `GraphError` if a link ends outside the graph, the prices are too large, or there are more than 2^32 - 1 nodes. |
-| `graph.assess_route(from, to, links)` | The `Report` on a route, whose links are given in order. It fails with a `RouteError` if they aren't a route. |
-| `graph.assess_tree(links)` | The `Report` on a spanning tree, whose links may be in any order. It fails with a `TreeError` if they aren't one. |
-| `graph.shortest_route(from, to)`, `graph.cheapest_tree()` | A best `Plan { links, cost }` to assess, or none if there isn't one. |
-| `report.plan` | The plan that was assessed. |
-| `report.ranked` | A `Finding { link, fallback, prices }` for each of its links: the indispensable ones, and then the rest by falling extra cost. |
-| `report.finding(link)` | One link's finding, or none if the plan doesn't use it. |
-| `report.without(link)` | The whole best plan without that link, or none if it's indispensable. |
-| `graph.watch_route(from, to, links)`, `graph.watch_tree(links)` | A `Watch` on a plan. They assess it first, and refuse just what the assessments do. |
-| `watch.report` | The plan's `Report`, so there's no need to assess it as well. |
-| `watch.spares` | The watch list. It has a `Spare { link, standing, prices }` for each link that the plan doesn't use: the rivals by rising margin, and then the harmless links. |
-| `watch.spare(link)` | One spare link's entry, or none for any other number. |
-| `watch.challenger(link)` | The whole cheapest plan that uses a rival, at today's prices, or none for any other number. |
-| `watch.quote(link, price)` | The whole best plan and its cost, if any one link had that price. It changes nothing. It fails with a `QuoteError` if the link isn't in the graph, or else if a route's price is negative, or else if the graph's prices would be over their limit. |
-| `watch.quote_several(prices)` | The same for a list of `NewPrice { link, price }`, in any order. It fails with a `QuoteError` if a link isn't in the graph, or else if one is named twice, or else if a route's price is negative, or else if the graph's prices would be over their limit with all the new ones in place. The first two name the lowest such link. |
+**Ranges don't combine.** Prices that are each within range can together make another plan cheaper, as links 1 and 2 do above, and the answer is then that cheaper plan. Even links that are each harmless can beat a route together. Say that the route is one link at 4, and the only way round it is two links at 4 each. Either of those could only tie, even if it were free, but with both at 1 they win at a cost of 2.
 
-Both assessments refuse a plan that isn't the best with `NotOptimal { cheaper }`, which holds a best one. A plan that ties for best is accepted.
+## Refusals
 
-A finding's `prices` has a `lowest` and a `highest`. Both are included, and none means no limit. The range is for that one link, with all other prices as they are.
+**A graph** is refused with a `GraphError` if:
+- it has more than 2^32 - 1 nodes (`:too_many_nodes`),
+- its prices are over the limit (`:prices_too_large`), or
+- a link ends outside it (`:dangling_link(link)`).
 
-A spare link's `prices` has no upper end. Its `standing` is `:harmless` if no price would make another plan cheaper, and its range then starts at 0 for a route, and has no lower end for a tree. Otherwise it's `:rival(Rival { margin, displaces })`. The margin is its price less the lower end of its range, and its challenger costs that much more than the plan. In a tree, `displaces` is the link whose place it would take. For a route, that's none.
+**A plan that isn't the best** is refused with `NotOptimal { cheaper }`, which holds a best one. A plan that ties for best is accepted. A watch refuses just the plans that an assessment does.
 
-Within a link's range, a quote for that link gives the plan itself, even if another ties. Above a used link's range it gives the replacement, and below a rival's range the challenger.
+**A route** is refused with a `RouteError` if:
+- `from` or `to` isn't in the graph (`:no_such_node(node)`),
+- any price in the graph is negative, even one that no route could reach (`:negative_price(link)`),
+- one of its links isn't in the graph (`:no_such_link(link)`),
+- one of its links doesn't start where the route has got to (`:breaks_at(index)`),
+- it doesn't end at `to` (`:ends_at(node)`), or
+- it passes a node twice (`:revisits(node)`). If there's a cheaper route, it's refused as `NotOptimal` instead.
 
-A quote for several links gives the plan itself if that's still best, even if another ties, and otherwise a best plan at the new prices. **Ranges don't combine:** prices that are each within range can together make another plan cheaper, as links 1 and 2 do above, and the answer is then that cheaper plan. A list of one link has the same answer as `quote`, and an empty list gives the plan at today's cost.
+`shortest_route` also fails for the first two of those reasons.
 
-Prices are whole numbers, so that costs are exact: use cents or millimeters. Without their signs, a graph's prices may add up to 2^62 - 1. They can be negative for a tree, but not for a route.
+**A tree** is refused with a `TreeError` if:
+- one of its links isn't in the graph (`:no_such_link(link)`),
+- it doesn't join some node to node 0 (`:leaves_out(node)`), or
+- it joins them all, but has a cycle or lists a link twice (`:too_many_links`).
+
+**A quote** is refused whole, with a `QuoteError` for the first of these reasons that applies. The first two name the lowest such link.
+1. A link isn't in the graph (`:no_such_link(link)`).
+2. A link is named twice, even at the same price (`:named_twice(link)`).
+3. The plan is a route, and a new price is negative (`:negative_price`).
+4. The prices would be over the limit, with all the new ones in place (`:prices_too_large`).
 
 ## Speed
 
@@ -102,7 +154,7 @@ Every node takes memory even if no link touches it: 24 bytes in the graph, and 8
 
 ## What's proved
 
-These hold for every graph and every plan. src/terms.stet and src/watch_terms.stet define the words that the claims use.
+These hold for every graph and every plan. src/terms.stet and src/watch_terms.stet define the words that the claims on the public calls use. The exception is the words for the searches that a route's report keeps, which are in proofs/.
 
 **Every call**
 - It ends, and it doesn't panic or overflow. A program with `must not panic` and `must terminate` can use the package. `sh slow/importing.sh` checks that with such a program.
@@ -145,11 +197,12 @@ Neither kind of quote can change a watch, since the compiler only lets them read
 
 **Where the proofs stop.** They take the claims of Stet's own libraries as given, and don't cover running out of memory. They also take a graph's node count to be a `Size`, from 0 to 2^56. Passing any other number panics in your code, with no `GraphError`, so check a count from outside with `Size.of` first.
 
-**Only tested**
-- Which `RouteError` or `TreeError` a refusal has, the node or link that it names, and every refusal's message.
-- That a watch refuses a plan for the same reason as an assessment, and with the same cheaper plan.
-- That `watch.report` has the same bridges and replacements as an assessment's report. Its costs, ranges and ranking are proved, and so is that each replacement is a real plan without the failed link.
-- That a route's bridge follows NOTES.md: which of a detour's new links it is, and that the lowest wins among detours that still tie.
+## What's only tested
+
+- A refusal has the right `RouteError` or `TreeError`, and names the right node or link. Every refusal has the right message.
+- A watch refuses a plan for the same reason as an assessment, and with the same cheaper plan.
+- `watch.report` has the same bridges and replacements as an assessment's report. Its costs, ranges and ranking are proved, and so is that each replacement is a real plan without the failed link.
+- A route's bridge follows NOTES.md, which says which of a detour's new links it is, and that the lowest wins among detours that still tie.
 
 The speed is only measured. The tests also compare small graphs with a list of all their routes and trees, and larger ones with solving again by the standard library. They don't rely on the claims' words.
 
