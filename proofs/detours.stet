@@ -155,7 +155,6 @@ proof fn detour_is_real(detours: Detours, route: [Int], at: Int, finding: Findin
     }
   } by {
     gap_is_crossed(detours, route, cost, at, finding, to, other)
-    effort_counts_new_links(links, is_on_route, route, other)
   }
 }
 

@@ -45,6 +45,8 @@ proof fn heads_are_parted(parents: [Int], order: [Int], hangs: [Join], turn: Int
     and are_parted(parents, order, hangs, turn, b, a)
 
   cut = order[turn]
+
+  // Each end of the cut is in the same piece as its head.
   head_is_in_piece(parents, order, hangs, turn, cut)
   head_is_in_piece(parents, order, hangs, turn, parents[cut])
 

@@ -16,21 +16,15 @@ proof fn best_at_used_price(problem: Problem, report: Report, finding: Finding, 
       and problem.is_best_at(report.links_without(finding), link, price))
 
   prove problem.is_finding(report, finding) and plan.has(link)
-  if finding.prices.has(price) {
-    prove every other: List<Int> {
-      if problem.is_plan(other) {
-        cost_at(links, other, link, price) >= cost_at(links, plan, link, price)
-      }
-    }
-
-    return
-  }
+  if finding.prices.has(price) { return }
 
   :replaced(found) = finding.fallback else return
   highest = price_of(links, link) + found.extra_cost
   instead = report.links_without(finding)
   simple_plan_is_distinct(problem, plan)
   simple_plan_is_distinct(problem, instead)
+
+  // The new price changes the plan's cost, and not the replacement's.
   repricing(links, instead, link, price)
   repricing(links, plan, link, price)
   repricing(links, plan, link, highest)

@@ -163,7 +163,6 @@ proof fn route_spare_is_bounded(
   link_is_paid_for(detours, route, spare.link, price, detours.to, other)
   no_node_is_a_shortcut(detours, route, links[spare.link].a)
   no_node_is_a_shortcut(detours, route, links[spare.link].b)
-  prove detours.homeward.adds_up(links, detours.is_on_route, detours.to, detours.to)
 }
 
 proof fn route_spare_is_right(graph: Graph, detours: Detours, report: Report, spare: Spare) {

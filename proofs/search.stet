@@ -163,7 +163,6 @@ proof fn improving_keeps_ways(
   }
 
   prove before.adds_up(links, is_on_route, start, from)
-  prove length.weight() > before.weight(from) >= 0
 }
 
 proof fn sound_ways_lead_back(ways: Ways, links: [Link], is_on_route: [Bool], start: Int) {

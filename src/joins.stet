@@ -116,8 +116,6 @@ fn Joins.last_between(self, first: Int, second: Int) -> Int? {
     decreases 2 * @order.size - @hangs[a].turn - @hangs[b].turn
 
     if @hangs[a].turn > @hangs[b].turn { swap(edit a, edit b) }
-    prove is_hung(@parents, @order, @hangs, @order.size, a)
-      and is_hung(@parents, @order, @hangs, @order.size, b)
     last = @hangs[a].turn
     a = @hangs[a].under
   }

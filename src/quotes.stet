@@ -110,11 +110,7 @@ fn with_new_prices(links: [Link], prices: [NewPrice]) -> List<Link> {
   claim result == repriced(links, prices)
 
   var quoted = copy links
-  for at, new in prices {
-    invariant quoted == repriced(links, prices[..at])
-
-    quoted[new.link].price = new.price
-  }
+  for new in prices { quoted[new.link].price = new.price }
 
   quoted
 }
