@@ -17,4 +17,4 @@
 - A spare link that could at best tie with the plan is harmless. So is a loop, and for a route, a link that can't be reached.
 - A graph that's in several pieces has no tree, and every tree that's supplied for it is refused.
 - A route from a node to itself has no links, and nor has the tree of a graph with one node or none.
-- A route with several faults is refused for its start, or else its end, or else the lowest link with a negative price, or else the first fault along it. A tree with several links that aren't in the graph is refused for the first that it lists.
+- A route with several faults is refused for its start, or else its end, or else the lowest link with a negative price, or else the first of its links that's missing or doesn't follow on. A tree with several links that aren't in the graph is refused for the first that it lists.
